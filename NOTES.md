@@ -1,0 +1,17 @@
+# Notes
+
+## Open questions about the spec
+- **Which are the "two marks of another"?** A piece has just two, so they're taken to be its entry and its exit. A piece can also be fitted between any two times.
+- **May the exit come before the entry?** The spec doesn't forbid it, so it may. Such a piece has a negative length, and joining it steps back in time.
+- **What does repeating zero times do?** It would remove events, which only trimming may do, so a count below 1 is refused.
+- **Where is the exit of two layered pieces?** Their entries are lined up, and the exit is the later of the two, so that what follows waits for both.
+- **Does trimming move the marks?** No. Marks are separate from contents, so a trimmed piece takes the same place in an arrangement.
+
+## Rules that must always hold
+1. My times are exact. Nothing is rounded and nothing overflows, however much I stretch and join.
+2. Joining puts the second piece's entry on the first one's exit, and the distances between their marks add exactly.
+3. It doesn't matter how I group my joins: I get the same piece.
+4. I never lose an event unless I trim it away.
+5. My event list is in order of time, and a window shows all of it that's inside the window and nothing else.
+6. An event that a window or a trim has cut is marked as partial, and no other is.
+7. Fitting lands a piece's marks exactly where I asked. It's refused only if that would mean stretching a piece that has no length.
