@@ -1,10 +1,13 @@
 // Exact fractions of any size, which serve as times, lengths and stretch factors.
 
 import big { Integer, Nat }
+import ./rational { Rational, gcd, ratio }
 
 // A fraction is always in lowest terms, and is `small` whenever it can be. So each number has one
 // form, and `==` compares values. It isn't Ordered, since `<` would compare the fields.
 pub type Fraction { form: Form }
+  claim rational.is_in_lowest_terms(@form.top(), @form.bottom())
+  claim (@form is :small(_, _)) == (is_word(@form.top()) and is_word(@form.bottom()))
 
 Fraction is Equal
 
@@ -19,6 +22,7 @@ type PositiveWord = Int where it > 0
 // Returns numerator / denominator, as in Fraction(3, 4) or Fraction(2).
 pub fn Fraction.new(numerator: Int, denominator: Int = 1) -> Fraction {
   require denominator != 0
+  claim result.value().top * denominator == numerator * result.value().bottom
 
   if denominator > 0 {
     reduce_wide(numerator, denominator)
@@ -29,6 +33,8 @@ pub fn Fraction.new(numerator: Int, denominator: Int = 1) -> Fraction {
 
 // The numerator in lowest terms, which carries the sign.
 pub fn Fraction.numerator(self) -> Integer {
+  claim result.value() == @value().top
+
   match @form {
     :small(numerator, _) => Integer.from_int(numerator)
     :large(terms) => terms.numerator
@@ -37,6 +43,8 @@ pub fn Fraction.numerator(self) -> Integer {
 
 // The denominator in lowest terms, which is positive.
 pub fn Fraction.denominator(self) -> Integer {
+  claim result.value() == @value().bottom
+
   match @form {
     :small(_, denominator) => Integer.from_int(denominator)
     :large(terms) => terms.denominator
@@ -44,6 +52,8 @@ pub fn Fraction.denominator(self) -> Integer {
 }
 
 pub fn Fraction.add(self, other: Fraction) -> Fraction {
+  claim result.value() == @value().plus(other.value())
+
   if @form is :small(a, b) and other.form is :small(c, d) {
     return reduce_wide(i128(a) * d + i128(c) * b, i128(b) * d)
   }
@@ -54,15 +64,23 @@ pub fn Fraction.add(self, other: Fraction) -> Fraction {
 }
 
 pub fn Fraction.neg(self) -> Fraction {
+  claim result.value() == @value().negated()
+
   match @form {
     :small(numerator, denominator) => Fraction { form: :small(-numerator, denominator) }
-    :large(terms) => from_lowest_terms(terms.numerator.neg(), terms.denominator)
+    :large(terms) => from_lowest_terms(terms.numerator.neg(), copy terms.denominator)
   }
 }
 
-pub fn Fraction.sub(self, other: Fraction) -> Fraction { @add(other.neg()) }
+pub fn Fraction.sub(self, other: Fraction) -> Fraction {
+  claim result.value() == @value().minus(other.value())
+
+  @add(other.neg())
+}
 
 pub fn Fraction.mul(self, other: Fraction) -> Fraction {
+  claim result.value() == @value().times(other.value())
+
   if @form is :small(a, b) and other.form is :small(c, d) {
     return reduce_wide(i128(a) * c, i128(b) * d)
   }
@@ -72,6 +90,9 @@ pub fn Fraction.mul(self, other: Fraction) -> Fraction {
 
 // Returns none if the divisor is zero.
 pub fn Fraction.div(self, divisor: Fraction) -> Fraction? {
+  claim (result is none) == (divisor.value().top == 0)
+  claim if result is some(found) { found.value() == @value().over(divisor.value()) }
+
   (numerator, denominator) = (divisor.numerator(), divisor.denominator())
   if numerator.is_zero() { return none }
 
@@ -80,16 +101,22 @@ pub fn Fraction.div(self, divisor: Fraction) -> Fraction? {
 }
 
 pub fn Fraction.is_less_than(self, other: Fraction) -> Bool {
+  claim result == @value().is_below(other.value())
+
   if @form is :small(a, b) and other.form is :small(c, d) { return i128(a) * d < i128(c) * b }
 
   @numerator().mul(other.denominator()).compare(other.numerator().mul(@denominator())) < 0
 }
 
 pub fn Fraction.min(self, other: Fraction) -> Fraction {
+  claim result.value() == @value().min(other.value())
+
   if other.is_less_than(self) { other } else { self }
 }
 
 pub fn Fraction.max(self, other: Fraction) -> Fraction {
+  claim result.value() == @value().max(other.value())
+
   if @is_less_than(other) { other } else { self }
 }
 
@@ -105,22 +132,34 @@ Fraction is Shown {
 
 fn reduce_wide(numerator: i128, denominator: i128) -> Fraction {
   require denominator > 0
+  claim result.value() == ratio(numerator, denominator)
 
   if Word.of(numerator) is some(top) and PositiveWord.of(denominator) is some(bottom) {
     common = top.gcd(bottom)
+    proof {
+      rational.is_the_gcd(top, bottom, common)
+      rational.dividing_by_gcd_reduces(top, bottom)
+    }
+
     return Fraction { form: :small(top / common, bottom / common) }
   }
 
   reduce(Integer.from_i128(numerator), Integer.from_i128(denominator))
 }
 
-// The denominator has to be positive.
 fn reduce(numerator: Integer, denominator: Integer) -> Fraction {
+  proved require denominator.value() > 0
+  claim result.value() == ratio(numerator.value(), denominator.value())
+
   common = greatest_common_divisor(numerator.magnitude, denominator.magnitude).to_integer()
-  from_lowest_terms(quotient(numerator, common), quotient(denominator, common))
+  proof rational.dividing_by_gcd_reduces(numerator.value(), denominator.value())
+  from_lowest_terms(exact_quotient(numerator, common), exact_quotient(denominator, common))
 }
 
 fn from_lowest_terms(take numerator: Integer, take denominator: Integer) -> Fraction {
+  proved require rational.is_in_lowest_terms(numerator.value(), denominator.value())
+  claim result.value().top == numerator.value(), result.value().bottom == denominator.value()
+
   if to_word(numerator) is some(top) and to_word(denominator) is some(bottom) {
     return Fraction { form: :small(top, bottom) }
   }
@@ -130,16 +169,62 @@ fn from_lowest_terms(take numerator: Integer, take denominator: Integer) -> Frac
 
 fn to_word(number: Integer) -> Word? { Word.of(try number.to_int()) }
 
-fn quotient(number: Integer, divisor: Integer) -> Integer {
-  number.div_rem_floor(divisor)?.quotient else panic("a common divisor is never zero")
+fn exact_quotient(number: Integer, divisor: Integer) -> Integer {
+  proved require divisor.value() > 0,
+    number.value() / divisor.value() * divisor.value() == number.value()
+  claim result.value() == number.value() / divisor.value()
+
+  division = number.div_rem_floor(divisor) else never
+  proof scaling_keeps_order(
+    division.quotient.value(),
+    number.value() / divisor.value(),
+    divisor.value(),
+  )
+  division.quotient
 }
 
 // This is Euclid's algorithm. Nat.gcd does the same job, but claims nothing that a proof could use.
 fn greatest_common_divisor(first: Nat, second: Nat) -> Nat {
+  claim result.value() == gcd(first.value(), second.value())
+
   var a = first, b = second
   loop {
+    invariant gcd(a.value(), b.value()) == gcd(first.value(), second.value())
+    decreases b.value()
+
     division = a.div_rem(b) else return a
     a = b
     b = division.remainder
   }
 }
+
+// The number that a fraction stands for.
+pub spec fn Fraction.value(self) -> Rational {
+  opaque
+  rational.of_lowest_terms(@form.top(), @form.bottom())
+}
+
+pub proof fn equal_by_value(a: Fraction, b: Fraction) {
+  claim (a == b) == (a.value() == b.value())
+
+  if a.form is :large(x) and b.form is :large(y) {
+    x.numerator.equals_by_value(y.numerator)
+    x.denominator.equals_by_value(y.denominator)
+  }
+}
+
+spec fn Form.top(self) -> Int {
+  match self {
+    :small(numerator, _) => numerator
+    :large(terms) => terms.numerator.value()
+  }
+}
+
+spec fn Form.bottom(self) -> Int {
+  match self {
+    :small(_, denominator) => denominator
+    :large(terms) => terms.denominator.value()
+  }
+}
+
+spec fn is_word(number: Int) -> Bool { Int.min_value() < number <= Int.max_value() }

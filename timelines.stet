@@ -4,5 +4,9 @@
 pub module
 
 import ./fraction
+import ./rational
+
+// Only claims use this.
+pub type Rational = rational.Rational
 
 pub type Fraction = fraction.Fraction

@@ -1,0 +1,195 @@
+// The rational numbers of mathematics, in which the package's claims are written. Nothing here is
+// compiled, and its integers have no limit.
+
+// A number in lowest terms.
+pub spec type Rational { pub readonly top: Int, pub readonly bottom: Int }
+  claim is_in_lowest_terms(@top, @bottom)
+
+pub spec fn is_in_lowest_terms(top: Int, bottom: Int) -> Bool {
+  bottom > 0 and gcd(max(top, -top), bottom) == 1
+}
+
+pub spec fn of_lowest_terms(top: Int, bottom: Int) -> Rational {
+  require is_in_lowest_terms(top, bottom)
+
+  Rational { top, bottom }
+}
+
+// The number top / bottom.
+pub spec fn ratio(top: Int, bottom: Int) -> Rational {
+  opaque
+
+  require bottom > 0
+  claim result.top * bottom == top * result.bottom
+
+  common = gcd(max(top, -top), bottom)
+  proof dividing_by_gcd_reduces(top, bottom)
+  Rational { top: top / common, bottom: bottom / common }
+}
+
+pub spec fn Rational.plus(self, other: Rational) -> Rational {
+  opaque
+  ratio(@top * other.bottom + other.top * @bottom, @bottom * other.bottom)
+}
+
+pub spec fn Rational.times(self, other: Rational) -> Rational {
+  opaque
+  ratio(@top * other.top, @bottom * other.bottom)
+}
+
+pub spec fn Rational.negated(self) -> Rational { Rational { top: -@top, bottom: @bottom } }
+
+pub spec fn Rational.minus(self, other: Rational) -> Rational { @plus(other.negated()) }
+
+pub spec fn Rational.over(self, divisor: Rational) -> Rational {
+  require divisor.top != 0
+
+  @times(divisor.inverse())
+}
+
+pub spec fn Rational.inverse(self) -> Rational {
+  require @top != 0
+
+  proof lowest_terms_invert(self)
+
+  Rational { top: if @top < 0 { -@bottom } else { @bottom }, bottom: max(@top, -@top) }
+}
+
+pub spec fn Rational.is_below(self, other: Rational) -> Bool {
+  opaque
+  @top * other.bottom < other.top * @bottom
+}
+
+pub spec fn Rational.min(self, other: Rational) -> Rational {
+  if other.is_below(self) { other } else { self }
+}
+
+pub spec fn Rational.max(self, other: Rational) -> Rational {
+  if @is_below(other) { other } else { self }
+}
+
+pub spec fn gcd(a: Int, b: Int) -> Int {
+  require a >= 0, b >= 0
+  decreases b
+  claim result >= 0, if a > 0 or b > 0 { result > 0 }
+
+  if b == 0 { a } else { gcd(b, a % b) }
+}
+
+// The gcd is a sum of multiples of the two numbers, which is Bézout's identity.
+spec fn gcd_weights(a: Int, b: Int) -> (Int, Int) {
+  require a >= 0, b >= 0
+  decreases b
+  claim result.0 * a + result.1 * b == gcd(a, b)
+
+  if b == 0 { return (1, 0) }
+  (x, y) = gcd_weights(b, a % b)
+  (y, x - a / b * y)
+}
+
+// What's left of each number when the gcd is divided out.
+spec fn cofactors(a: Int, b: Int) -> (Int, Int) {
+  require a >= 0, b >= 0
+  decreases b
+  claim result.0 * gcd(a, b) == a, result.1 * gcd(a, b) == b
+
+  if b == 0 { return (1, 0) }
+  (x, y) = cofactors(b, a % b)
+  (a / b * x + y, x)
+}
+
+proof fn gcd_divides(a: Int, b: Int) {
+  require a >= 0, b > 0
+  claim a % gcd(a, b) == 0, b % gcd(a, b) == 0
+
+  (x, y) = cofactors(a, b)
+  division_is_unique(a, gcd(a, b), x, 0)
+  division_is_unique(b, gcd(a, b), y, 0)
+}
+
+proof fn gcd_is_greatest(a: Int, b: Int, divisor: Int) {
+  require a >= 0, b > 0, divisor > 0, a % divisor == 0, b % divisor == 0
+  claim divisor <= gcd(a, b)
+
+  (x, y) = gcd_weights(a, b)
+  multiply_both_sides(a, a / divisor * divisor, x)
+  multiply_both_sides(b, b / divisor * divisor, y)
+  prove gcd(a, b) == (x * (a / divisor) + y * (b / divisor)) * divisor
+  scaling_keeps_order(0, x * (a / divisor) + y * (b / divisor), divisor)
+}
+
+// What Int.gcd claims of its result is true only of the gcd.
+pub proof fn is_the_gcd(top: Int, bottom: Int, common: Int) {
+  spec divisor = gcd(max(top, -top), bottom)
+
+  require bottom > 0, common > 0, top % common == 0, bottom % common == 0
+  require if top % divisor == 0 and bottom % divisor == 0 and divisor <= bottom {
+    common % divisor == 0
+  }
+
+  claim common == divisor
+
+  gcd_divides(max(top, -top), bottom)
+  prove top % divisor == 0 and divisor <= bottom
+  prove divisor <= common
+  prove max(top, -top) % common == 0
+  gcd_is_greatest(max(top, -top), bottom, common)
+}
+
+proof fn lowest_terms_invert(a: Rational) {
+  require a.top != 0
+  claim gcd(a.bottom, max(a.top, -a.top)) == 1
+
+  size = max(a.top, -a.top)
+  gcd_divides(a.bottom, size)
+  gcd_is_greatest(size, a.bottom, gcd(a.bottom, size))
+}
+
+pub proof fn dividing_by_gcd_reduces(top: Int, bottom: Int) {
+  require bottom > 0
+
+  spec common = gcd(max(top, -top), bottom)
+  claim top / common * common == top, bottom / common * common == bottom
+  claim is_in_lowest_terms(top / common, bottom / common)
+  claim top / common * bottom == top * (bottom / common)
+
+  size = max(top, -top)
+  gcd_divides(size, bottom)
+  (a, b) = (size / common, bottom / common)
+  prove a * common == size and b * common == bottom
+  prove a == max(top / common, -(top / common))
+  prove a >= 0 and b > 0
+  (x, y) = gcd_weights(size, bottom)
+  multiply_both_sides(size, a * common, x)
+  multiply_both_sides(bottom, b * common, y)
+  scaling_keeps_order(x * a + y * b, 1, common)
+  prove x * a + y * b == 1
+  (p, q) = cofactors(a, b)
+  multiply_both_sides(a, p * gcd(a, b), x)
+  multiply_both_sides(b, q * gcd(a, b), y)
+  scaling_keeps_order(0, x * p + y * q, gcd(a, b))
+  prove gcd(a, b) == 1
+  multiply_both_sides(bottom, b * common, top / common)
+  multiply_both_sides(top, top / common * common, b)
+}
+
+// A number has only one form in lowest terms.
+pub proof fn equal_by_cross_product(a: Rational, b: Rational) {
+  require a.top * b.bottom == b.top * a.bottom
+  claim a == b
+
+  bottom_is_least(a, b)
+  bottom_is_least(b, a)
+  scaling_keeps_order(a.top, b.top, a.bottom)
+}
+
+proof fn bottom_is_least(a: Rational, b: Rational) {
+  require a.top * b.bottom == b.top * a.bottom
+  claim a.bottom <= b.bottom
+
+  (weight, y) = gcd_weights(max(a.top, -a.top), a.bottom)
+  x = if a.top < 0 { -weight } else { weight }
+  multiply_both_sides(x * a.top + y * a.bottom, 1, b.bottom)
+  multiply_both_sides(a.top * b.bottom, b.top * a.bottom, x)
+  scaling_keeps_order(0, x * b.top + y * b.bottom, a.bottom)
+}
