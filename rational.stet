@@ -6,7 +6,12 @@ pub spec type Rational { pub readonly top: Int, pub readonly bottom: Int }
   claim is_in_lowest_terms(@top, @bottom)
 
 pub spec fn is_in_lowest_terms(top: Int, bottom: Int) -> Bool {
-  bottom > 0 and gcd(max(top, -top), bottom) == 1
+  bottom > 0 and are_coprime(max(top, -top), bottom)
+}
+
+spec fn are_coprime(a: Int, b: Int) -> Bool {
+  opaque
+  a >= 0 and b >= 0 and gcd(a, b) == 1
 }
 
 pub spec fn of_lowest_terms(top: Int, bottom: Int) -> Rational {
@@ -192,4 +197,27 @@ proof fn bottom_is_least(a: Rational, b: Rational) {
   multiply_both_sides(x * a.top + y * a.bottom, 1, b.bottom)
   multiply_both_sides(a.top * b.bottom, b.top * a.bottom, x)
   scaling_keeps_order(0, x * b.top + y * b.bottom, a.bottom)
+}
+
+// The laws of order and arithmetic that the other modules' proofs use.
+
+pub proof fn order_is_total(a: Rational, b: Rational) {
+  about a.is_below(b)
+  claim a.is_below(b) == not (a == b or b.is_below(a))
+
+  unfold a.is_below(b)
+  unfold b.is_below(a)
+  if a.top * b.bottom == b.top * a.bottom { equal_by_cross_product(a, b) }
+}
+
+pub proof fn order_is_transitive(a: Rational, b: Rational, c: Rational) {
+  about a.is_below(c), a.is_below(b)
+  claim if a.is_below(c) { a.is_below(b) or b.is_below(c) }
+
+  unfold a.is_below(b)
+  unfold b.is_below(c)
+  unfold a.is_below(c)
+  scaling_keeps_order(a.top * b.bottom, b.top * a.bottom, c.bottom)
+  scaling_keeps_order(b.top * c.bottom, c.top * b.bottom, a.bottom)
+  scaling_keeps_order(a.top * c.bottom, c.top * a.bottom, b.bottom)
 }

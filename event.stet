@@ -1,0 +1,55 @@
+// An event is a value of the user's own, and the span of time that it takes.
+
+import ./fraction { Fraction }
+
+// The times from start up to end, which isn't included. If the two are equal, it's an instant.
+pub type Span { pub readonly start: Fraction, pub readonly end: Fraction }
+  claim not @end.value().is_below(@start.value())
+
+Span is Equal
+
+// Something was given an end that comes before its start.
+pub data BackwardSpan { start: Fraction, end: Fraction }
+
+BackwardSpan is Shown {
+  fn text(self) -> Text { "a span can't start at {@start} and end earlier, at {@end}" }
+}
+
+fn Span.new(start: Fraction, end: Fraction) -> Span fails BackwardSpan {
+  claim fails == end.value().is_below(start.value())
+  claim if succeeds { result.start == start and result.end == end }
+
+  if end.is_less_than(start) { fail BackwardSpan { start, end } }
+  Span { start, end }
+}
+
+pub fn Span.length(self) -> Fraction {
+  claim result.value() == @end.value().minus(@start.value())
+
+  @end.sub(@start)
+}
+
+// A span prints as "1/2..2", or as "1/2" if it's an instant.
+Span is Shown {
+  fn text(self) -> Text {
+    if @start == @end { "{@start}" } else { "{@start}..{@end}" }
+  }
+}
+
+pub type Event<T: Owned + Copy> { pub readonly value: T, pub readonly span: Span }
+
+Event is Equal
+
+pub fn Event.new(take value: T, start: Fraction, end: Fraction) -> Event<T> fails BackwardSpan {
+  claim fails == end.value().is_below(start.value())
+  claim if succeeds { result.span.start == start and result.span.end == end }
+
+  Event { value, span: Span(start, end) }
+}
+
+// An event that takes no time, such as a cue or a drum hit.
+pub fn Event.instant(take value: T, time: Fraction) -> Event<T> {
+  claim result.span.start == time and result.span.end == time
+
+  Event { value, span: Span { start: time, end: time } }
+}
