@@ -221,3 +221,79 @@ pub proof fn order_is_transitive(a: Rational, b: Rational, c: Rational) {
   scaling_keeps_order(b.top * c.bottom, c.top * b.bottom, a.bottom)
   scaling_keeps_order(a.top * c.bottom, c.top * a.bottom, b.bottom)
 }
+
+pub proof fn plus_commutes(a: Rational, b: Rational) {
+  claim a.plus(b) == b.plus(a)
+
+  unfold a.plus(b)
+  unfold b.plus(a)
+}
+
+pub proof fn plus_associates(a: Rational, b: Rational, c: Rational) {
+  claim a.plus(b).plus(c) == a.plus(b.plus(c))
+
+  sum_of_ratios(a.top, a.bottom, b.top, b.bottom)
+  own_ratio(a)
+  own_ratio(b)
+  own_ratio(c)
+  sum_of_ratios(b.top, b.bottom, c.top, c.bottom)
+  sum_of_ratios(a.top * b.bottom + b.top * a.bottom, a.bottom * b.bottom, c.top, c.bottom)
+  sum_of_ratios(a.top, a.bottom, b.top * c.bottom + c.top * b.bottom, b.bottom * c.bottom)
+}
+
+pub proof fn plus_then_minus(a: Rational, b: Rational, c: Rational) {
+  claim a.plus(b).minus(c) == a.minus(c).plus(b)
+
+  plus_associates(a, b, c.negated())
+  plus_associates(a, c.negated(), b)
+  plus_commutes(b, c.negated())
+}
+
+pub proof fn plus_keeps_order(a: Rational, b: Rational, c: Rational) {
+  claim a.plus(c).is_below(b.plus(c)) == a.is_below(b)
+
+  unfold a.plus(c)
+  unfold b.plus(c)
+  unfold a.is_below(b)
+  order_of_ratios(
+    a.top * c.bottom + c.top * a.bottom,
+    a.bottom * c.bottom,
+    b.top * c.bottom + c.top * b.bottom,
+    b.bottom * c.bottom,
+  )
+  scaling_keeps_order(a.top * b.bottom, b.top * a.bottom, c.bottom * c.bottom)
+}
+
+// The school rules hold for ratios that aren't in lowest terms, which turns each law above into one
+// about integers.
+
+proof fn own_ratio(a: Rational) {
+  claim ratio(a.top, a.bottom) == a
+
+  equal_by_cross_product(ratio(a.top, a.bottom), a)
+}
+
+proof fn order_of_ratios(a: Int, b: Int, c: Int, d: Int) {
+  require b > 0, d > 0
+  claim ratio(a, b).is_below(ratio(c, d)) == (a * d < c * b)
+  claim (ratio(a, b) == ratio(c, d)) == (a * d == c * b)
+
+  (x, y) = (ratio(a, b), ratio(c, d))
+  unfold x.is_below(y)
+  multiply_both_sides(x.top * b, a * x.bottom, d * y.bottom)
+  multiply_both_sides(y.top * d, c * y.bottom, b * x.bottom)
+  scaling_keeps_order(x.top * y.bottom, y.top * x.bottom, b * d)
+  scaling_keeps_order(a * d, c * b, x.bottom * y.bottom)
+  if a * d == c * b { equal_by_cross_product(x, y) }
+}
+
+proof fn sum_of_ratios(a: Int, b: Int, c: Int, d: Int) {
+  require b > 0, d > 0
+  claim ratio(a, b).plus(ratio(c, d)) == ratio(a * d + c * b, b * d)
+
+  (x, y) = (ratio(a, b), ratio(c, d))
+  unfold x.plus(y)
+  multiply_both_sides(x.top * b, a * x.bottom, d * y.bottom)
+  multiply_both_sides(y.top * d, c * y.bottom, b * x.bottom)
+  order_of_ratios(x.top * y.bottom + y.top * x.bottom, x.bottom * y.bottom, a * d + c * b, b * d)
+}

@@ -55,12 +55,49 @@ pub fn Piece.length(self) -> Fraction {
   @exit.sub(@entry)
 }
 
+// Joins two pieces, by moving `next` so that its entry is on this one's exit. The result has this
+// piece's entry and the moved exit. A lead-in of `next` overlaps the end of this piece, and this
+// piece's tail overlaps the start of `next`.
+pub fn Piece.then(take self, next: Piece<T>) -> Piece<T> {
+  claim result.entry == old @entry
+  claim result.distance() == (old self).distance().plus(next.distance())
+  claim result.is_overlay(old self, next, (old @exit).value())
+
+  exit = @exit.add(next.length())
+  proof rational.plus_then_minus(@exit.value(), next.distance(), @entry.value())
+  offset = @exit.sub(next.entry)
+  Piece { entry: @entry, exit, contents: with_shifted(@contents, next.contents, offset) }
+}
+
+// Plays two pieces together, by moving `other` so that its entry is on this one's. The result's
+// exit is the later of the two.
+pub fn Piece.layer(take self, other: Piece<T>) -> Piece<T> {
+  claim result.entry == old @entry
+  claim result.exit.value() == (old @exit).value().max((old @entry).value().plus(other.distance()))
+  claim result.is_overlay(old self, other, (old @entry).value())
+
+  exit = @exit.max(@entry.add(other.length()))
+  offset = @entry.sub(other.entry)
+  Piece { entry: @entry, exit, contents: with_shifted(@contents, other.contents, offset) }
+}
+
 // Returns every event, in order of start. Those that start together come in the order that they
 // were put in.
 pub fn Piece.events(self) -> List<Event<T>> {
   claim is_permutation(result, @contents)
 
   in_order(@contents)
+}
+
+fn with_shifted<T: Owned + Copy>(
+  take events: List<Event<T>>,
+  added: [Event<T>],
+  offset: Fraction,
+) -> List<Event<T>> {
+  claim is_extension(result, old events, added, offset.value())
+
+  events.append(added.map(each => each.shift(offset)))
+  events
 }
 
 fn in_order<T: Owned + Copy>(take events: List<Event<T>>) -> List<Event<T>> {
@@ -79,3 +116,20 @@ fn in_order<T: Owned + Copy>(take events: List<Event<T>>) -> List<Event<T>> {
 // The claims above are written in terms of these definitions, which are never compiled.
 
 pub spec fn Piece.distance(self) -> Rational { @exit.value().minus(@entry.value()) }
+
+// Whether this piece holds just the events of `base` and of `added`, whose entry was moved to
+// `time`.
+pub spec fn Piece.is_overlay(self, base: Piece<T>, added: Piece<T>, time: Rational) -> Bool {
+  is_extension(@contents, base.contents, added.contents, time.minus(added.entry.value()))
+}
+
+spec fn is_extension<T: Owned + Copy>(
+  events: [Event<T>],
+  base: [Event<T>],
+  added: [Event<T>],
+  offset: Rational,
+) -> Bool {
+  events.size == base.size + added.size
+    and identical(events[..base.size], base)
+    and every at in base.size..events.size { events[at].is_shifted(added[at - base.size], offset) }
+}

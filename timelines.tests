@@ -42,3 +42,40 @@ test "the marks move without the events" {
   expect marked.length() == quarters(7)
   expect marked.events() == phrase().events()
 }
+
+test "joining overlaps a tail with a lead-in" {
+  expect shown(phrase().then(phrase()))
+    == "[0 to 2] pickup -1/4..0, tune 0..3/4, ring 3/4..3/2, pickup 3/4..1, tune 1..7/4, ring 7/4..5/2"
+}
+
+test "a join goes by the marks, wherever they are" {
+  first = piece_of(4, 8, [("a", 4, 8)])
+  second = piece_of(-40, -38, [("b", -40, -38), ("long lead-in", -50, -40)])
+  expect shown(first.then(second)) == "[1 to 5/2] long lead-in -1/2..2, a 1..2, b 2..5/2"
+}
+
+test "a rest of negative length makes two pieces overlap" {
+  note = Piece<Text>.single("note", Fraction(1))
+  expect shown(note.then(Piece.rest(quarters(-1))).then(note))
+    == "[0 to 7/4] note 0..1, note 3/4..7/4"
+}
+
+test "layers share an entry, and leave by the later exit" {
+  short = piece_of(4, 6, [("short", 3, 20)])
+  long = piece_of(-8, -4, [("long", -8, -4)])
+  expect shown(short.layer(long)) == "[1 to 2] short 3/4..5, long 1..2"
+  expect shown(long.layer(short)) == "[-2 to -1] short -9/4..2, long -2..-1"
+}
+
+test "layering a piece on itself keeps both copies" {
+  hit = piece_of(0, 4, [("hit", 0, 0)])
+  expect shown(hit.layer(hit)) == "[0 to 1] hit 0, hit 0"
+}
+
+test "lengths add exactly, beyond what an Int could hold" {
+  var piece = Piece<Int>.rest(Fraction(0))
+  for n in 1..=50 { piece = piece.then(Piece.single(n, Fraction(1, n))) }
+
+  // This is the 50th harmonic number.
+  expect "{piece.length()}" == "13943237577224054960759/3099044504245996706400"
+}
