@@ -23,6 +23,7 @@ type PositiveWord = Int where it > 0
 pub fn Fraction.new(numerator: Int, denominator: Int = 1) -> Fraction {
   require denominator != 0
   claim result.value().top * denominator == numerator * result.value().bottom
+  claim if denominator == 1 { result.value() == rational.whole(numerator) }
 
   if denominator > 0 {
     reduce_wide(numerator, denominator)

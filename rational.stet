@@ -32,6 +32,8 @@ pub spec fn ratio(top: Int, bottom: Int) -> Rational {
   Rational { top: top / common, bottom: bottom / common }
 }
 
+pub spec fn whole(number: Int) -> Rational { Rational { top: number, bottom: 1 } }
+
 pub spec fn Rational.plus(self, other: Rational) -> Rational {
   opaque
   ratio(@top * other.bottom + other.top * @bottom, @bottom * other.bottom)
@@ -247,6 +249,24 @@ pub proof fn plus_then_minus(a: Rational, b: Rational, c: Rational) {
   plus_associates(a, b, c.negated())
   plus_associates(a, c.negated(), b)
   plus_commutes(b, c.negated())
+}
+
+pub proof fn plus_zero(a: Rational) {
+  claim a.plus(whole(0)) == a, a.minus(a) == whole(0)
+
+  unfold a.plus(whole(0))
+  unfold a.plus(a.negated())
+  own_ratio(a)
+}
+
+pub proof fn minus_undoes_plus(a: Rational, b: Rational) {
+  claim a.plus(b).minus(a) == b, a.plus(b.minus(a)) == b
+
+  plus_then_minus(a, b, a)
+  plus_zero(a)
+  plus_zero(b)
+  plus_commutes(whole(0), b)
+  plus_associates(a, b, a.negated())
 }
 
 pub proof fn plus_keeps_order(a: Rational, b: Rational, c: Rational) {

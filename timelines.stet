@@ -26,6 +26,18 @@ pub type Piece<T: Owned + Copy> {
 
 Piece is Equal
 
+// Why a piece can't be repeated that many times.
+pub type BadCount = below_one | too_many_events
+
+BadCount is Shown {
+  fn text(self) -> Text {
+    match self {
+      :below_one => "a piece has to be played at least once"
+      :too_many_events => "that many repeats would have more events than a list can hold"
+    }
+  }
+}
+
 // The events may be in any order, and anywhere in relation to the marks.
 pub fn Piece.new(entry: Fraction, exit: Fraction, take events: List<Event<T>>) -> Piece<T> {
   claim result.entry == entry, result.exit == exit, identical(result.contents, old events)
@@ -81,6 +93,33 @@ pub fn Piece.layer(take self, other: Piece<T>) -> Piece<T> {
   Piece { entry: @entry, exit, contents: with_shifted(@contents, other.contents, offset) }
 }
 
+// Joins `count` copies of the piece. A count below 1 is refused, since it would remove events.
+pub fn Piece.repeat(self, count: Int) -> Piece<T> fails BadCount {
+  claim fails == (count < 1 or count * @contents.size > Size.max_items())
+  claim if succeeds {
+    result.entry == @entry and result.distance() == @distance().times(rational.whole(count))
+  }
+
+  claim if succeeds { result.contents.size == count * @contents.size }
+  claim if succeeds { is_repetition(result.contents, @contents, @distance()) }
+
+  if count < 1 { fail :below_one }
+  total = i128(count) * @contents.size
+  if total > Size.max_items() { fail :too_many_events }
+
+  length = @length()
+  var contents = copy @contents
+  for at in @contents.size..Int(total) {
+    invariant contents.size == at and is_repetition(contents, @contents, @distance())
+
+    contents.push(contents[at - @contents.size].shift(length))
+  }
+
+  distance = length.mul(Fraction(count))
+  proof rational.minus_undoes_plus(@entry.value(), distance.value())
+  Piece { entry: @entry, exit: @entry.add(distance), contents }
+}
+
 // Returns every event, in order of start. Those that start together come in the order that they
 // were put in.
 pub fn Piece.events(self) -> List<Event<T>> {
@@ -132,4 +171,17 @@ spec fn is_extension<T: Owned + Copy>(
   events.size == base.size + added.size
     and identical(events[..base.size], base)
     and every at in base.size..events.size { events[at].is_shifted(added[at - base.size], offset) }
+}
+
+// Whether the events begin with `first`, and each round after that is `period` later than the last.
+spec fn is_repetition<T: Owned + Copy>(
+  events: [Event<T>],
+  first: [Event<T>],
+  period: Rational,
+) -> Bool {
+  events.size >= first.size
+    and identical(events[..first.size], first)
+    and every at in first.size..events.size {
+      events[at].is_shifted(events[at - first.size], period)
+    }
 }

@@ -79,3 +79,19 @@ test "lengths add exactly, beyond what an Int could hold" {
   // This is the 50th harmonic number.
   expect "{piece.length()}" == "13943237577224054960759/3099044504245996706400"
 }
+
+test "repeating is joining copies" {
+  expect phrase().repeat(1) == phrase()
+  expect phrase().repeat(3) == phrase().then(phrase()).then(phrase())
+  expect shown(piece_of(4, 4, [("hit", 5, 5)]).repeat(2)) == "[1 to 1] hit 5/4, hit 5/4"
+}
+
+test "a count that would remove events, or that no list could hold, is refused" {
+  expect phrase().repeat(each(0, -1, Int.min_value())) fails :below_one
+  expect phrase().repeat(Int.max_value()) fails :too_many_events
+}
+
+test "a rest can be repeated any number of times at once" {
+  expect "{Piece<Text>.rest(Fraction(2)).repeat(Int.max_value()).length()}"
+    == "18446744073709551614"
+}
