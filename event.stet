@@ -37,6 +37,15 @@ fn Span.shift(self, offset: Fraction) -> Span {
   Span { start: @start.add(offset), end: @end.add(offset) }
 }
 
+// A negative factor turns the span around, so that its end becomes its start.
+fn Span.scale(self, from: Fraction, to: Fraction, factor: Fraction) -> Span {
+  claim result.is_scaled(self, from.value(), to.value(), factor.value())
+
+  start = to.add(@start.sub(from).mul(factor))
+  end = to.add(@end.sub(from).mul(factor))
+  Span { start: start.min(end), end: start.max(end) }
+}
+
 // A span prints as "1/2..2", or as "1/2" if it's an instant.
 Span is Shown {
   fn text(self) -> Text {
@@ -69,6 +78,14 @@ pub fn Event.shift(self, offset: Fraction) -> Event<T> {
   Event { value: @value, span: @span.shift(offset) }
 }
 
+// Returns the event as it is when the time `from` is moved to `to`, and every distance is
+// multiplied by `factor`. Stretching, reversing and fitting are all cases of this.
+pub fn Event.scale(self, from: Fraction, to: Fraction, factor: Fraction) -> Event<T> {
+  claim result.is_scaled(self, from.value(), to.value(), factor.value())
+
+  Event { value: @value, span: @span.scale(from, to, factor) }
+}
+
 // The claims above are written in terms of these definitions, which are never compiled.
 
 pub spec fn Event.is_shifted(self, original: Event<T>, offset: Rational) -> Bool {
@@ -78,4 +95,26 @@ pub spec fn Event.is_shifted(self, original: Event<T>, offset: Rational) -> Bool
 spec fn Span.is_shifted(self, original: Span, offset: Rational) -> Bool {
   @start.value() == original.start.value().plus(offset)
     and @end.value() == original.end.value().plus(offset)
+}
+
+pub spec fn Event.is_scaled(
+  self,
+  original: Event<T>,
+  from: Rational,
+  to: Rational,
+  factor: Rational,
+) -> Bool {
+  identical(@value, original.value) and @span.is_scaled(original.span, from, to, factor)
+}
+
+spec fn Span.is_scaled(
+  self,
+  original: Span,
+  from: Rational,
+  to: Rational,
+  factor: Rational,
+) -> Bool {
+  start = to.plus(original.start.value().minus(from).times(factor))
+  end = to.plus(original.end.value().minus(from).times(factor))
+  @start.value() == start.min(end) and @end.value() == start.max(end)
 }

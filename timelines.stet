@@ -120,12 +120,39 @@ pub fn Piece.repeat(self, count: Int) -> Piece<T> fails BadCount {
   Piece { entry: @entry, exit: @entry.add(distance), contents }
 }
 
+// Multiplies every distance from the entry by `factor`, so a factor of 2 is twice as slow. A factor
+// of 0 turns each event into an instant at the entry, and a negative one mirrors the piece about
+// it.
+pub fn Piece.stretch(self, factor: Fraction) -> Piece<T> {
+  claim result.entry == @entry, result.distance() == @distance().times(factor.value())
+  claim result.is_scaled(self, @entry.value(), factor.value())
+
+  distance = @length().mul(factor)
+  proof rational.minus_undoes_plus(@entry.value(), distance.value())
+  Piece { entry: @entry, exit: @entry.add(distance), contents: @scaled_contents(@entry, factor) }
+}
+
+// Plays the piece backward between the same marks, so its tail becomes a lead-in and its lead-in a
+// tail.
+pub fn Piece.reverse(self) -> Piece<T> {
+  claim result.entry == @entry, result.exit == @exit
+  claim result.is_scaled(self, @exit.value(), rational.whole(-1))
+
+  Piece { entry: @entry, exit: @exit, contents: @scaled_contents(@exit, Fraction(-1)) }
+}
+
 // Returns every event, in order of start. Those that start together come in the order that they
 // were put in.
 pub fn Piece.events(self) -> List<Event<T>> {
   claim is_permutation(result, @contents)
 
   in_order(@contents)
+}
+
+// The events as they are when the entry is moved to `time` and distances are multiplied by
+// `factor`.
+fn Piece.scaled_contents(self, time: Fraction, factor: Fraction) -> List<Event<T>> {
+  @contents.map(each => each.scale(@entry, time, factor))
 }
 
 fn with_shifted<T: Owned + Copy>(
@@ -160,6 +187,14 @@ pub spec fn Piece.distance(self) -> Rational { @exit.value().minus(@entry.value(
 // `time`.
 pub spec fn Piece.is_overlay(self, base: Piece<T>, added: Piece<T>, time: Rational) -> Bool {
   is_extension(@contents, base.contents, added.contents, time.minus(added.entry.value()))
+}
+
+// Whether this piece holds just the events of `original`, with its entry moved to `time` and its
+// distances multiplied by `factor`.
+pub spec fn Piece.is_scaled(self, original: Piece<T>, time: Rational, factor: Rational) -> Bool {
+  @contents.size == original.contents.size and every at, each in @contents {
+    each.is_scaled(original.contents[at], original.entry.value(), time, factor)
+  }
 }
 
 spec fn is_extension<T: Owned + Copy>(

@@ -95,3 +95,21 @@ test "a rest can be repeated any number of times at once" {
   expect "{Piece<Text>.rest(Fraction(2)).repeat(Int.max_value()).length()}"
     == "18446744073709551614"
 }
+
+test "stretching keeps the entry still, and scales the lead-in and tail too" {
+  piece = piece_of(4, 8, [("lead-in", 3, 4), ("tail", 7, 10)])
+  expect shown(piece.stretch(Fraction(2, 3))) == "[1 to 5/3] lead-in 5/6..1, tail 3/2..2"
+  expect piece.stretch(Fraction(2, 3)).stretch(Fraction(3, 2)) == piece
+}
+
+test "stretching by zero or less keeps every event" {
+  expect shown(phrase().stretch(Fraction(0))) == "[0 to 0] pickup 0, tune 0, ring 0"
+  expect shown(phrase().stretch(Fraction(-1)))
+    == "[0 to -1] ring -3/2..-3/4, tune -3/4..0, pickup 0..1/4"
+}
+
+test "reversing swaps the lead-in and the tail" {
+  expect shown(phrase().reverse()) == "[0 to 1] ring -1/2..1/4, tune 1/4..1, pickup 1..5/4"
+  expect shown(piece_of(4, 12, [("hit", 4, 4)]).reverse()) == "[1 to 3] hit 3"
+  expect phrase().reverse().reverse() == phrase()
+}
