@@ -269,6 +269,40 @@ pub proof fn minus_undoes_plus(a: Rational, b: Rational) {
   plus_associates(a, b, a.negated())
 }
 
+pub proof fn difference_is_zero(a: Rational, b: Rational) {
+  claim (a.minus(b).top == 0) == (a == b)
+  claim if a == b { a.minus(b) == whole(0) }
+
+  minus_undoes_plus(b, a)
+  plus_zero(b)
+  if a.minus(b).top == 0 { equal_by_cross_product(a.minus(b), whole(0)) }
+}
+
+pub proof fn times_one(a: Rational) {
+  claim a.times(whole(1)) == a
+
+  unfold a.times(whole(1))
+  own_ratio(a)
+}
+
+pub proof fn times_undoes_over(a: Rational, b: Rational) {
+  require b.top != 0
+  claim b.times(a.over(b)) == a
+
+  inverse = b.inverse()
+  own_ratio(a)
+  own_ratio(b)
+  unfold a.times(inverse)
+  product_of_ratios(b.top, b.bottom, a.top * inverse.top, a.bottom * inverse.bottom)
+  multiply_both_sides(b.top * inverse.top, b.bottom * inverse.bottom, a.top * a.bottom)
+  order_of_ratios(
+    b.top * (a.top * inverse.top),
+    b.bottom * (a.bottom * inverse.bottom),
+    a.top,
+    a.bottom,
+  )
+}
+
 pub proof fn plus_keeps_order(a: Rational, b: Rational, c: Rational) {
   claim a.plus(c).is_below(b.plus(c)) == a.is_below(b)
 
@@ -316,4 +350,15 @@ proof fn sum_of_ratios(a: Int, b: Int, c: Int, d: Int) {
   multiply_both_sides(x.top * b, a * x.bottom, d * y.bottom)
   multiply_both_sides(y.top * d, c * y.bottom, b * x.bottom)
   order_of_ratios(x.top * y.bottom + y.top * x.bottom, x.bottom * y.bottom, a * d + c * b, b * d)
+}
+
+proof fn product_of_ratios(a: Int, b: Int, c: Int, d: Int) {
+  require b > 0, d > 0
+  claim ratio(a, b).times(ratio(c, d)) == ratio(a * c, b * d)
+
+  (x, y) = (ratio(a, b), ratio(c, d))
+  unfold x.times(y)
+  multiply_both_sides(x.top * b, a * x.bottom, y.top * d)
+  multiply_both_sides(y.top * d, c * y.bottom, a * x.bottom)
+  order_of_ratios(x.top * y.top, x.bottom * y.bottom, a * c, b * d)
 }

@@ -38,6 +38,15 @@ BadCount is Shown {
   }
 }
 
+// A piece whose marks are at the same time was asked to fill a gap.
+pub data NoLength { gap: Fraction }
+
+NoLength is Shown {
+  fn text(self) -> Text {
+    "a piece that has no length can't be stretched to a length of {@gap}"
+  }
+}
+
 // The events may be in any order, and anywhere in relation to the marks.
 pub fn Piece.new(entry: Fraction, exit: Fraction, take events: List<Event<T>>) -> Piece<T> {
   claim result.entry == entry, result.exit == exit, identical(result.contents, old events)
@@ -141,6 +150,41 @@ pub fn Piece.reverse(self) -> Piece<T> {
   Piece { entry: @entry, exit: @exit, contents: @scaled_contents(@exit, Fraction(-1)) }
 }
 
+// Moves and stretches the piece, with its lead-in and tail, so that its marks land on these times.
+// A piece that has no length only fits where the two times are the same, and is then just moved.
+pub fn Piece.fit(self, entry: Fraction, exit: Fraction) -> Piece<T> fails NoLength {
+  claim fails == (@entry.value() == @exit.value() and entry.value() != exit.value())
+  claim if succeeds {
+    result.entry == entry and result.exit == exit and result.is_fitted(self)
+  }
+
+  gap = exit.sub(entry)
+  proof {
+    rational.difference_is_zero(exit.value(), entry.value())
+    rational.difference_is_zero(@exit.value(), @entry.value())
+    fraction.equal_by_value(entry, exit)
+    rational.times_one(@distance())
+    if @distance().top != 0 { rational.times_undoes_over(gap.value(), @distance()) }
+  }
+
+  factor = gap.div(@length()) else {
+    if entry == exit { Fraction(1) } else { fail NoLength { gap } }
+  }
+
+  Piece { entry, exit, contents: @scaled_contents(entry, factor) }
+}
+
+// Fits the piece between the marks of `other`. To play the two together, layer them afterward.
+pub fn Piece.fit_to<T: Owned + Copy, U: Owned + Copy>(self, other: Piece<U>) -> Piece<T>
+    fails NoLength {
+  claim fails == (@entry.value() == @exit.value() and other.entry.value() != other.exit.value())
+  claim if succeeds {
+    result.entry == other.entry and result.exit == other.exit and result.is_fitted(self)
+  }
+
+  @fit(other.entry, other.exit)
+}
+
 // Returns every event, in order of start. Those that start together come in the order that they
 // were put in.
 pub fn Piece.events(self) -> List<Event<T>> {
@@ -195,6 +239,13 @@ pub spec fn Piece.is_scaled(self, original: Piece<T>, time: Rational, factor: Ra
   @contents.size == original.contents.size and every at, each in @contents {
     each.is_scaled(original.contents[at], original.entry.value(), time, factor)
   }
+}
+
+// Whether this piece is `original`, moved and stretched so that the marks go with the events.
+spec fn Piece.is_fitted(self, original: Piece<T>) -> Bool {
+  length = original.distance()
+  factor = if length.top == 0 { rational.whole(1) } else { @distance().over(length) }
+  length.times(factor) == @distance() and @is_scaled(original, @entry.value(), factor)
 }
 
 spec fn is_extension<T: Owned + Copy>(

@@ -113,3 +113,20 @@ test "reversing swaps the lead-in and the tail" {
   expect shown(piece_of(4, 12, [("hit", 4, 4)]).reverse()) == "[1 to 3] hit 3"
   expect phrase().reverse().reverse() == phrase()
 }
+
+test "a piece is fitted between the marks of another, whatever that holds" {
+  other = Piece<Int>(Fraction(2), Fraction(5), [])
+  expect shown(phrase().fit_to(other)) == "[2 to 5] pickup 5/4..2, tune 2..17/4, ring 17/4..13/2"
+}
+
+test "a piece that has length fits any gap" {
+  expect shown(phrase().fit(Fraction(2), Fraction(2))) == "[2 to 2] pickup 2, tune 2, ring 2"
+  expect phrase().fit(Fraction(1), Fraction(0)).events() == phrase().reverse().events()
+}
+
+test "a piece that has no length can be moved, but not stretched" {
+  accent = piece_of(4, 4, [("swell", 2, 5)])
+  expect shown(accent.fit(Fraction(3), Fraction(3))) == "[3 to 3] swell 5/2..13/4"
+  expect accent.fit_to(phrase()) fails NoLength { .. }
+  expect accent.fit(Fraction(1), Fraction(0)) fails NoLength { .. }
+}
