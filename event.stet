@@ -53,43 +53,112 @@ Span is Shown {
   }
 }
 
-pub type Event<T: Owned + Copy> { pub readonly value: T, pub readonly span: Span }
+// The times from `from` up to `to`, which isn't included. A side that's none has no limit.
+internal type Window { from: Fraction?, to: Fraction? }
+
+internal fn Window.new(from: Fraction?, to: Fraction?) -> Window fails BackwardSpan {
+  claim fails == is_backward(from, to)
+  claim if succeeds { result == window_of(from, to) }
+
+  if from is some(start) and to is some(end) and end.is_less_than(start) {
+    fail BackwardSpan { start, end }
+  }
+
+  Window { from, to }
+}
+
+// Whether any of the span is inside the window.
+internal fn Window.meets(self, span: Span) -> Bool {
+  claim result == @shares_time_with(span)
+
+  first = span.start.max(@from else span.start)
+  proof fraction.equal_by_value(first, span.start)
+  is_shared = (first == span.start or first.is_less_than(span.end))
+    and (@to.map(to => first.is_less_than(to)) else true)
+  prove is_shared == (span.covers(first.value()) and @covers(first.value()))
+  is_shared
+}
+
+fn Window.clip(self, span: Span) -> Span {
+  proved require @shares_time_with(span)
+  claim result.is_clipped(span, self)
+
+  Span { start: span.start.max(@from else span.start), end: span.end.min(@to else span.end) }
+}
+
+// `uncut` is the span that a partial event would have if it had never been cut. It's none for any
+// other event. Comparing spans wouldn't do instead, since stretching by 0 makes them equal.
+pub type Event<T: Owned + Copy> {
+  pub readonly value: T,
+  pub readonly span: Span,
+  uncut: Span? = none,
+}
 
 Event is Equal
 
 pub fn Event.new(take value: T, start: Fraction, end: Fraction) -> Event<T> fails BackwardSpan {
   claim fails == end.value().is_below(start.value())
-  claim if succeeds { result.span.start == start and result.span.end == end }
+  claim if succeeds {
+    result.span.start == start and result.span.end == end and not result.is_partial()
+  }
 
   Event { value, span: Span(start, end) }
 }
 
 // An event that takes no time, such as a cue or a drum hit.
 pub fn Event.instant(take value: T, time: Fraction) -> Event<T> {
-  claim result.span.start == time and result.span.end == time
+  claim result.span.start == time and result.span.end == time and not result.is_partial()
 
   Event { value, span: Span { start: time, end: time } }
 }
 
+// Whether a window or a trim has cut off some of the event.
+pub fn Event.is_partial(self) -> Bool { @uncut is not none }
+
+// The span that the event would have if nothing had cut it. A player can compare it with `span` to
+// tell a note that begins from one that carries on, or to see how far a movement has got.
+pub fn Event.whole(self) -> Span {
+  claim if not @is_partial() { result == @span }
+
+  @uncut else @span
+}
+
 // Returns the same event, `offset` later.
-pub fn Event.shift(self, offset: Fraction) -> Event<T> {
+internal fn Event.shift(self, offset: Fraction) -> Event<T> {
   claim result.is_shifted(self, offset.value())
 
-  Event { value: @value, span: @span.shift(offset) }
+  Event { value: @value, span: @span.shift(offset), uncut: @uncut?.shift(offset) }
 }
 
 // Returns the event as it is when the time `from` is moved to `to`, and every distance is
 // multiplied by `factor`. Stretching, reversing and fitting are all cases of this.
-pub fn Event.scale(self, from: Fraction, to: Fraction, factor: Fraction) -> Event<T> {
+internal fn Event.scale(self, from: Fraction, to: Fraction, factor: Fraction) -> Event<T> {
   claim result.is_scaled(self, from.value(), to.value(), factor.value())
 
-  Event { value: @value, span: @span.scale(from, to, factor) }
+  Event {
+    value: @value,
+    span: @span.scale(from, to, factor),
+    uncut: @uncut?.scale(from, to, factor),
+  }
+}
+
+// Returns the part of the event that's inside the window.
+internal fn Window.cut<T: Owned + Copy>(self, event: Event<T>) -> Event<T> {
+  proved require @shares_time_with(event.span)
+  claim result.is_cut(event, self)
+
+  span = @clip(event.span)
+  uncut = if span == event.span { event.uncut } else { some(event.whole()) }
+  Event { value: event.value, span, uncut }
 }
 
 // The claims above are written in terms of these definitions, which are never compiled.
 
-pub spec fn Event.is_shifted(self, original: Event<T>, offset: Rational) -> Bool {
-  identical(@value, original.value) and @span.is_shifted(original.span, offset)
+internal spec fn Event.is_shifted(self, original: Event<T>, offset: Rational) -> Bool {
+  identical(@value, original.value)
+    and @is_partial() == original.is_partial()
+    and @span.is_shifted(original.span, offset)
+    and @whole().is_shifted(original.whole(), offset)
 }
 
 spec fn Span.is_shifted(self, original: Span, offset: Rational) -> Bool {
@@ -97,14 +166,17 @@ spec fn Span.is_shifted(self, original: Span, offset: Rational) -> Bool {
     and @end.value() == original.end.value().plus(offset)
 }
 
-pub spec fn Event.is_scaled(
+internal spec fn Event.is_scaled(
   self,
   original: Event<T>,
   from: Rational,
   to: Rational,
   factor: Rational,
 ) -> Bool {
-  identical(@value, original.value) and @span.is_scaled(original.span, from, to, factor)
+  identical(@value, original.value)
+    and @is_partial() == original.is_partial()
+    and @span.is_scaled(original.span, from, to, factor)
+    and @whole().is_scaled(original.whole(), from, to, factor)
 }
 
 spec fn Span.is_scaled(
@@ -117,4 +189,38 @@ spec fn Span.is_scaled(
   start = to.plus(original.start.value().minus(from).times(factor))
   end = to.plus(original.end.value().minus(from).times(factor))
   @start.value() == start.min(end) and @end.value() == start.max(end)
+}
+
+internal spec fn Event.is_cut(self, original: Event<T>, window: Window) -> Bool {
+  identical(@value, original.value)
+    and @span.is_clipped(original.span, window)
+    and @is_partial() == (original.is_partial() or @span != original.span)
+    and @whole() == original.whole()
+}
+
+// Whether this span has exactly the times that are in both `original` and the window.
+spec fn Span.is_clipped(self, original: Span, window: Window) -> Bool {
+  every time: Fraction {
+    @covers(time.value()) == (original.covers(time.value()) and window.covers(time.value()))
+  }
+}
+
+internal spec fn Window.shares_time_with(self, span: Span) -> Bool {
+  any time: Fraction { span.covers(time.value()) and @covers(time.value()) }
+}
+
+// An instant covers just its own time.
+spec fn Span.covers(self, time: Rational) -> Bool {
+  time == @start.value() or (@start.value().is_below(time) and time.is_below(@end.value()))
+}
+
+spec fn Window.covers(self, time: Rational) -> Bool {
+  (if @from is some(from) { not time.is_below(from.value()) })
+    and if @to is some(to) { time.is_below(to.value()) }
+}
+
+internal spec fn window_of(from: Fraction?, to: Fraction?) -> Window { Window { from, to } }
+
+internal spec fn is_backward(from: Fraction?, to: Fraction?) -> Bool {
+  from is some(start) and to is some(end) and end.value().is_below(start.value())
 }

@@ -4,7 +4,7 @@
 
 pub module
 
-import ./event
+import ./event { Window }
 import ./fraction
 import ./rational
 
@@ -185,12 +185,53 @@ pub fn Piece.fit_to<T: Owned + Copy, U: Owned + Copy>(self, other: Piece<U>) -> 
   @fit(other.entry, other.exit)
 }
 
+// Removes whatever is before `from`, or at or after `to`, and leaves the marks alone. An event that
+// crosses either time is cut there and marked as partial. Leave out a time to keep all of that
+// side.
+pub fn Piece.trim(self, from: Fraction? = none, to: Fraction? = none) -> Piece<T>
+    fails BackwardSpan {
+  claim fails == event.is_backward(from, to)
+  claim if succeeds { result.entry == @entry and result.exit == @exit }
+  claim if succeeds {
+    is_cut(result.contents, @shown_in(event.window_of(from, to)), event.window_of(from, to))
+  }
+
+  window = Window(from, to)
+  Piece { entry: @entry, exit: @exit, contents: cut(@meeting(window), window) }
+}
+
 // Returns every event, in order of start. Those that start together come in the order that they
 // were put in.
 pub fn Piece.events(self) -> List<Event<T>> {
   claim is_permutation(result, @contents)
 
   in_order(@contents)
+}
+
+// Returns the part of `events()` from `from` up to `to`, in the same order, cut as `trim` would cut
+// it. `to` isn't included, so windows that follow each other show nothing twice and miss nothing.
+pub fn Piece.window(self, from: Fraction, to: Fraction) -> List<Event<T>> fails BackwardSpan {
+  claim fails == to.value().is_below(from.value())
+  claim if succeeds {
+    is_cut_in_any_order(result, @shown_in(event.window_of(from, to)), event.window_of(from, to))
+  }
+
+  window = Window(from, to)
+  shown = in_order(@meeting(window))
+  cut(shown, window)
+}
+
+fn Piece.meeting(self, window: Window) -> List<Event<T>> {
+  claim identical(result, @shown_in(window))
+
+  @contents.filter(each => window.meets(each.span))
+}
+
+fn cut<T: Owned + Copy>(events: [Event<T>], window: Window) -> List<Event<T>> {
+  proved require every each in events { window.shares_time_with(each.span) }
+  claim is_cut(result, events, window)
+
+  events.map(each => window.cut(each))
 }
 
 // The events as they are when the entry is moved to `time` and distances are multiplied by
@@ -270,4 +311,22 @@ spec fn is_repetition<T: Owned + Copy>(
     and every at in first.size..events.size {
       events[at].is_shifted(events[at - first.size], period)
     }
+}
+
+spec fn Piece.shown_in(self, window: Window) -> [Event<T>] {
+  @contents.filter(each => window.shares_time_with(each.span))
+}
+
+spec fn is_cut<T: Owned + Copy>(parts: [Event<T>], events: [Event<T>], window: Window) -> Bool {
+  parts.size == events.size and every at, part in parts { part.is_cut(events[at], window) }
+}
+
+spec fn is_cut_in_any_order<T: Owned + Copy>(
+  parts: [Event<T>],
+  events: [Event<T>],
+  window: Window,
+) -> Bool {
+  any reordered: List<Event<T>> {
+    is_permutation(reordered, events) and is_cut(parts, reordered, window)
+  }
 }

@@ -10,7 +10,11 @@ fn piece_of(entry: Int, exit: Int, events: [(Str, Int, Int)]) -> Piece<Text> {
 }
 
 fn listed(events: [Event<Text>]) -> Text {
-  events.map(each => "{each.value} {each.span}").join(", ")
+  events
+    .map(
+      each => "{each.value} {each.span}{if each.is_partial() { " of {each.whole()}" } else { "" }}"
+    )
+    .join(", ")
 }
 
 fn shown(piece: Piece<Text>) -> Text { "[{piece.entry} to {piece.exit}] {listed(piece.events())}" }
@@ -129,4 +133,43 @@ test "a piece that has no length can be moved, but not stretched" {
   expect shown(accent.fit(Fraction(3), Fraction(3))) == "[3 to 3] swell 5/2..13/4"
   expect accent.fit_to(phrase()) fails NoLength { .. }
   expect accent.fit(Fraction(1), Fraction(0)) fails NoLength { .. }
+}
+
+test "a window marks just the events that it cuts" {
+  expect listed(phrase().window(quarters(0), quarters(4))) == "tune 0..3/4, ring 3/4..1 of 3/4..3/2"
+  expect listed(phrase().window(quarters(1), quarters(2))) == "tune 1/4..1/2 of 0..3/4"
+  expect phrase().window(quarters(-1), quarters(6)) == phrase().events()
+}
+
+test "a window has an instant at its start, but not one at its end" {
+  piece = piece_of(0, 4, [("first", 0, 0), ("last", 4, 4)])
+  expect listed(piece.window(quarters(0), quarters(4))) == "first 0"
+  expect listed(piece.window(quarters(4), quarters(8))) == "last 1"
+}
+
+test "an empty window shows nothing, and a backward one is refused" {
+  time = quarters(each(0, 1))
+  expect phrase().then(piece_of(0, 0, [("hit", -4, -4)])).window(time, time).is_empty()
+  expect phrase().window(quarters(2), time) fails BackwardSpan { .. }
+  expect phrase().trim(quarters(2), time) fails BackwardSpan { .. }
+}
+
+test "a window keeps the list's order for events that it cuts to one start" {
+  piece = piece_of(0, 4, [("second", 1, 4), ("first", 0, 4)])
+  expect piece.window(quarters(2), quarters(3)).map(each => each.value) == ["first", "second"]
+}
+
+test "trimming one side leaves the other side and the marks alone" {
+  expect shown(phrase().trim(from: quarters(0))) == "[0 to 1] tune 0..3/4, ring 3/4..3/2"
+  expect shown(phrase().trim(to: quarters(2))) == "[0 to 1] pickup -1/4..0, tune 0..1/2 of 0..3/4"
+  expect phrase().trim() == phrase()
+}
+
+test "a partial event stays partial, and its whole span moves with it" {
+  part = phrase().trim(quarters(1), quarters(2))
+  expect shown(part.trim(quarters(-8), quarters(8))) == "[0 to 1] tune 1/4..1/2 of 0..3/4"
+  expect shown(part.trim(to: Fraction(1, 3))) == "[0 to 1] tune 1/4..1/3 of 0..3/4"
+  expect shown(Piece<Text>.rest(Fraction(1)).then(part)) == "[0 to 2] tune 5/4..3/2 of 1..7/4"
+  expect shown(part.reverse()) == "[0 to 1] tune 1/2..3/4 of 1/4..1"
+  expect shown(part.stretch(Fraction(0))) == "[0 to 0] tune 0 of 0"
 }
