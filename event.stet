@@ -224,3 +224,34 @@ internal spec fn window_of(from: Fraction?, to: Fraction?) -> Window { Window { 
 internal spec fn is_backward(from: Fraction?, to: Fraction?) -> Bool {
   from is some(start) and to is some(end) and end.value().is_below(start.value())
 }
+
+internal proof fn shifts_add(
+  a: Event<Int>,
+  b: Event<Int>,
+  c: Event<Int>,
+  first: Rational,
+  second: Rational,
+) {
+  require b.is_shifted(a, first), c.is_shifted(b, second)
+  claim c.is_shifted(a, first.plus(second))
+
+  rational.plus_associates(a.span.start.value(), first, second)
+  rational.plus_associates(a.span.end.value(), first, second)
+  rational.plus_associates(a.whole().start.value(), first, second)
+  rational.plus_associates(a.whole().end.value(), first, second)
+}
+
+internal proof fn shift_is_unique(
+  original: Event<Int>,
+  a: Event<Int>,
+  b: Event<Int>,
+  offset: Rational,
+) {
+  require a.is_shifted(original, offset), b.is_shifted(original, offset)
+  claim a == b
+
+  fraction.equal_by_value(a.span.start, b.span.start)
+  fraction.equal_by_value(a.span.end, b.span.end)
+  fraction.equal_by_value(a.whole().start, b.whole().start)
+  fraction.equal_by_value(a.whole().end, b.whole().end)
+}

@@ -4,6 +4,8 @@
 
 pub module
 
+part laws
+
 import ./event { Window }
 import ./fraction
 import ./rational
