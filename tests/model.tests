@@ -1,0 +1,246 @@
+// Compares the package with a plain model, which shares no code with it. The model counts in whole
+// ticks, and makes its ticks finer whenever a step would need a fraction of one.
+
+import big { Integer }
+import timelines { Event, Fraction, Piece }
+
+data Note { name: Int, start: Integer, end: Integer, is_partial: Bool = false }
+data Model { ticks_per_unit: Integer, entry: Integer, exit: Integer, notes: List<Note> }
+
+// Generated times are in thirds, and close together so that they often coincide.
+type Thirds = Int where -6 <= it <= 6
+type Length = Int where 0 <= it <= 6
+type Count = Int where 1 <= it <= 3
+type Notes = List<(Thirds, Length)> where it.size <= 4
+
+data Sketch { entry: Thirds, exit: Thirds, notes: Notes }
+
+type Step =
+  | join(Sketch)
+  | join_onto(Sketch)
+  | layer(Sketch)
+  | repeat(Count)
+  | stretch(Thirds)
+  | reverse
+  | fit(Thirds, Thirds)
+  | trim(Thirds, Length)
+
+type Steps = List<Step> where it.size <= 6
+
+fn thirds(count: Int) -> Fraction { Fraction(count, 3) }
+
+// Notes are named from `first_name` up, so that a test can tell them apart.
+fn Sketch.piece(self, first_name: Int) -> Piece<Int> {
+  var events = List<Event<Int>>()
+  for at, (start, length) in @notes {
+    events.push(Event(first_name + at, thirds(start), thirds(start + length)))
+  }
+
+  Piece(thirds(@entry), thirds(@exit), events)
+}
+
+fn Sketch.model(self, first_name: Int, ticks_per_unit: Integer) -> Model {
+  var notes = List<Note>()
+  for at, (start, length) in @notes {
+    notes.push(Note {
+      name: first_name + at,
+      start: ticks(start, ticks_per_unit),
+      end: ticks(start + length, ticks_per_unit),
+    })
+  }
+
+  Model {
+    ticks_per_unit,
+    entry: ticks(@entry, ticks_per_unit),
+    exit: ticks(@exit, ticks_per_unit),
+    notes,
+  }
+}
+
+// A unit always has a multiple of 3 ticks.
+fn ticks(count: Int, ticks_per_unit: Integer) -> Integer {
+  ticks_per_unit.mul_int(count).div_rem_floor(Integer.from_int(3))?.quotient else never
+}
+
+fn is_before(a: Integer, b: Integer) -> Bool { a.compare(b) < 0 }
+
+fn Model.retimed(self, change: fn(Integer) -> Integer) -> Model {
+  notes = @notes.map(note => {
+    (start, end) = (change(note.start), change(note.end))
+    if is_before(end, start) {
+      Note { ..note, start: end, end: start }
+    } else {
+      Note { ..note, start, end }
+    }
+  })
+
+  Model { ..self, entry: change(@entry), exit: change(@exit), notes }
+}
+
+fn Model.entering_at(self, time: Integer) -> Model { @retimed(tick => tick.sub(@entry).add(time)) }
+
+fn Model.joined(self, next: Model) -> Model {
+  moved = next.entering_at(@exit)
+  Model { ..self, exit: moved.exit, notes: @notes + moved.notes }
+}
+
+fn Model.layered(self, other: Model) -> Model {
+  moved = other.entering_at(@entry)
+  Model {
+    ..self,
+    exit: if is_before(@exit, moved.exit) { moved.exit } else { @exit },
+    notes: @notes + moved.notes,
+  }
+}
+
+fn Model.stretched(self, top: Integer, bottom: Integer) -> Model {
+  signed_top = top.mul_int(bottom.sign())
+  scaled = @retimed(tick => tick.mul(signed_top)).entering_at(@entry.mul(bottom.abs()))
+  Model { ..scaled, ticks_per_unit: @ticks_per_unit.mul(bottom.abs()) }
+}
+
+fn Model.fitted(self, entry: Int, exit: Int) -> Model? {
+  length = @exit.sub(@entry)
+  if length.is_zero() and entry != exit { return none }
+
+  scaled = if length.is_zero() {
+    self
+  } else {
+    @stretched(ticks(exit - entry, @ticks_per_unit), length)
+  }
+
+  scaled.entering_at(ticks(entry, scaled.ticks_per_unit))
+}
+
+fn Model.trimmed(self, first: Int, last: Int) -> Model {
+  (from, to) = (ticks(first, @ticks_per_unit), ticks(last, @ticks_per_unit))
+  var notes = List<Note>()
+  for note in @notes {
+    if note.start == note.end {
+      if not is_before(note.start, from) and is_before(note.start, to) { notes.push(note) }
+      continue
+    }
+
+    var part = note
+    if is_before(part.start, from) { part = Note { ..part, start: from, is_partial: true } }
+    if is_before(to, part.end) { part = Note { ..part, end: to, is_partial: true } }
+    if is_before(part.start, part.end) { notes.push(part) }
+  }
+
+  Model { ..self, notes }
+}
+
+fn Model.ordered(self) -> Model {
+  var notes = List<Note>()
+  for note in @notes {
+    notes.insert(notes.count(other => not is_before(note.start, other.start)), note)
+  }
+
+  Model { ..self, notes }
+}
+
+fn Model.is_at(self, tick: Integer, time: Fraction) -> Bool {
+  tick.mul(time.denominator()) == time.numerator().mul(@ticks_per_unit)
+}
+
+fn Model.lists(self, events: [Event<Int>]) -> Bool {
+  events.size == @notes.size and every at, note in @notes {
+    events[at].value == note.name
+      and events[at].is_partial() == note.is_partial
+      and @is_at(note.start, events[at].span.start)
+      and @is_at(note.end, events[at].span.end)
+  }
+}
+
+fn take_step(step: Step, name: Int, edit piece: Piece<Int>, edit model: Model) {
+  match step {
+    :join(next) => {
+      piece = piece.then(next.piece(name))
+      model = model.joined(next.model(name, model.ticks_per_unit))
+    }
+    :join_onto(first) => {
+      piece = first.piece(name).then(piece)
+      model = first.model(name, model.ticks_per_unit).joined(model)
+    }
+    :layer(other) => {
+      piece = piece.layer(other.piece(name))
+      model = model.layered(other.model(name, model.ticks_per_unit))
+    }
+    :repeat(count) => {
+      piece = piece.repeat(count)
+      once = model
+      for _ in 1..count { model = model.joined(once) }
+    }
+    :stretch(factor) => {
+      piece = piece.stretch(thirds(factor))
+      model = model.stretched(Integer.from_int(factor), Integer.from_int(3))
+    }
+    :reverse => {
+      piece = piece.reverse()
+      model = Model {
+        ..model,
+        notes: model.retimed(tick => model.entry.add(model.exit).sub(tick)).notes,
+      }
+    }
+    :fit(entry, exit) => if model.fitted(entry, exit) is some(fitted) {
+      piece = piece.fit(thirds(entry), thirds(exit))
+      model = fitted
+    } else {
+      expect piece.fit(thirds(entry), thirds(exit)) fails timelines.NoLength { .. }
+    }
+    :trim(from, length) => {
+      piece = piece.trim(thirds(from), thirds(from + length))
+      model = model.trimmed(from, from + length)
+    }
+  }
+}
+
+test "any arrangement, and any window of it, agree with the model" (
+  first: Sketch,
+  steps: Steps,
+  from: Thirds,
+  length: Length,
+) {
+  var piece = first.piece(0), model = first.model(0, Integer.from_int(3))
+  for at, step in steps {
+    take_step(step, 10 * (at + 1), edit piece, edit model)
+    expect model.is_at(model.entry, piece.entry) and model.is_at(model.exit, piece.exit)
+    expect model.ordered().lists(piece.events())
+    expect model.ordered()
+      .trimmed(from, from + length)
+      .lists(piece.window(thirds(from), thirds(from + length)))
+  }
+}
+
+test "reversing twice changes nothing, and reversing a join swaps its sides" (
+  x: Sketch,
+  y: Sketch,
+) {
+  (a, b) = (x.piece(0), y.piece(10).trim(to: Fraction(1, 2)))
+  joined = a.then(b)
+  expect joined.reverse().reverse() == joined
+
+  swapped = b.reverse().then(a.reverse()).fit_to(joined)
+  expect Set.of(swapped.events()) == Set.of(joined.reverse().events())
+}
+
+test "a player that reads window after window starts each event once, and plays all of it" (
+  sketch: Sketch,
+  size: Count,
+) {
+  piece = sketch.piece(0)
+  var parts = List<Event<Int>>()
+  for at in -4..9 {
+    parts.append(piece.window(Fraction(at * size, 2), Fraction((at + 1) * size, 2)))
+  }
+
+  for each in piece.events() {
+    own = parts.filter(part => part.value == each.value)
+    expect own.count(part => part.span.start == part.whole().start) == 1
+    expect own.all(part => part.whole() == each.span and part.is_partial() == (own.size > 1))
+
+    var played = Fraction(0)
+    for part in own { played = played.add(part.span.length()) }
+    expect played == each.span.length()
+  }
+}
