@@ -15,3 +15,13 @@
 5. My event list is in order of time, and a window shows all of it that's inside the window and nothing else.
 6. An event that a window or a trim has cut is marked as partial, and no other is.
 7. Fitting lands a piece's marks exactly where I asked. It's refused only if that would mean stretching a piece that has no length.
+
+## Other rules that a user would notice
+- Stretching by 0, or fitting a piece that has length between two equal times, turns every event into an instant. None is removed.
+- Stretching by a negative factor mirrors a piece about its entry. Fitting mirrors it too, if the target's marks are in the opposite order to its own.
+- A piece that has no length can be fitted between two equal times, and is then moved without being stretched.
+- A window or a trim from a time to the same time is empty, even of instants.
+- An instant on a piece's exit, where reversing puts one that was on the entry, is outside a window or a trim that ends at that exit.
+- A partial event stays partial, even if a stretch by 0 makes its span equal to its whole span. Joining two parts of an event doesn't merge them.
+- Events that a trim cuts to the same start are then listed in the order that they were put in. A window keeps the order that they had before the cut.
+- Two pieces are equal if they have the same marks, and the same events put in in the same order.
