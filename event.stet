@@ -75,6 +75,8 @@ internal fn Window.meets(self, span: Span) -> Bool {
   proof fraction.equal_by_value(first, span.start)
   is_shared = (first == span.start or first.is_less_than(span.end))
     and (@to.map(to => first.is_less_than(to)) else true)
+
+  // If the two share any time, they share the later of their starts.
   prove is_shared == (span.covers(first.value()) and @covers(first.value()))
   is_shared
 }
@@ -236,6 +238,8 @@ internal proof fn shifts_add(
   claim c.is_shifted(a, first.plus(second))
 
   rational.plus_associates(a.span.start.value(), first, second)
+
+  // The same goes for the event's other three times.
   rational.plus_associates(a.span.end.value(), first, second)
   rational.plus_associates(a.whole().start.value(), first, second)
   rational.plus_associates(a.whole().end.value(), first, second)

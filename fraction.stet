@@ -176,11 +176,6 @@ fn exact_quotient(number: Integer, divisor: Integer) -> Integer {
   claim result.value() == number.value() / divisor.value()
 
   division = number.div_rem_floor(divisor) else never
-  proof scaling_keeps_order(
-    division.quotient.value(),
-    number.value() / divisor.value(),
-    divisor.value(),
-  )
   division.quotient
 }
 

@@ -42,9 +42,10 @@ proof fn offsets_add(a: Piece<Int>, b: Piece<Int>, c: Piece<Int>, ab: Piece<Int>
   rational.minus_undoes_plus(start, ab.exit.value())
   rational.minus_undoes_plus(start, middle)
   rational.plus_associates(start, a.distance(), b.distance())
+
+  // The joined exit is b's length past a's exit. The rest regroups that sum.
   prove ab.exit.value() == middle.plus(b.distance())
   rational.plus_associates(middle, b.exit.value(), b.entry.value().negated())
-  rational.plus_commutes(middle, b.exit.value())
   rational.plus_associates(b.exit.value(), middle, b.entry.value().negated())
   rational.plus_then_minus(b.exit.value(), middle.minus(b.entry.value()), c.entry.value())
 }

@@ -108,10 +108,6 @@ spec fn cofactors(a: Int, b: Int) -> (Int, Int) {
 proof fn gcd_divides(a: Int, b: Int) {
   require a >= 0, b > 0
   claim a % gcd(a, b) == 0, b % gcd(a, b) == 0
-
-  (x, y) = cofactors(a, b)
-  division_is_unique(a, gcd(a, b), x, 0)
-  division_is_unique(b, gcd(a, b), y, 0)
 }
 
 proof fn gcd_is_greatest(a: Int, b: Int, divisor: Int) {
@@ -119,10 +115,7 @@ proof fn gcd_is_greatest(a: Int, b: Int, divisor: Int) {
   claim divisor <= gcd(a, b)
 
   (x, y) = gcd_weights(a, b)
-  multiply_both_sides(a, a / divisor * divisor, x)
-  multiply_both_sides(b, b / divisor * divisor, y)
   prove gcd(a, b) == (x * (a / divisor) + y * (b / divisor)) * divisor
-  scaling_keeps_order(0, x * (a / divisor) + y * (b / divisor), divisor)
 }
 
 // What Int.gcd claims of its result is true only of the gcd.
@@ -138,18 +131,12 @@ pub proof fn is_the_gcd(top: Int, bottom: Int, common: Int) {
 
   gcd_divides(max(top, -top), bottom)
   prove top % divisor == 0 and divisor <= bottom
-  prove divisor <= common
-  prove max(top, -top) % common == 0
   gcd_is_greatest(max(top, -top), bottom, common)
 }
 
 proof fn lowest_terms_invert(a: Rational) {
   require a.top != 0
   claim gcd(a.bottom, max(a.top, -a.top)) == 1
-
-  size = max(a.top, -a.top)
-  gcd_divides(a.bottom, size)
-  gcd_is_greatest(size, a.bottom, gcd(a.bottom, size))
 }
 
 pub proof fn dividing_by_gcd_reduces(top: Int, bottom: Int) {
@@ -163,21 +150,13 @@ pub proof fn dividing_by_gcd_reduces(top: Int, bottom: Int) {
   size = max(top, -top)
   gcd_divides(size, bottom)
   (a, b) = (size / common, bottom / common)
-  prove a * common == size and b * common == bottom
-  prove a == max(top / common, -(top / common))
-  prove a >= 0 and b > 0
   (x, y) = gcd_weights(size, bottom)
-  multiply_both_sides(size, a * common, x)
-  multiply_both_sides(bottom, b * common, y)
   scaling_keeps_order(x * a + y * b, 1, common)
+
+  // So anything that divides both a and b divides 1.
   prove x * a + y * b == 1
   (p, q) = cofactors(a, b)
-  multiply_both_sides(a, p * gcd(a, b), x)
-  multiply_both_sides(b, q * gcd(a, b), y)
   scaling_keeps_order(0, x * p + y * q, gcd(a, b))
-  prove gcd(a, b) == 1
-  multiply_both_sides(bottom, b * common, top / common)
-  multiply_both_sides(top, top / common * common, b)
 }
 
 // A number has only one form in lowest terms.
@@ -187,7 +166,6 @@ pub proof fn equal_by_cross_product(a: Rational, b: Rational) {
 
   bottom_is_least(a, b)
   bottom_is_least(b, a)
-  scaling_keeps_order(a.top, b.top, a.bottom)
 }
 
 proof fn bottom_is_least(a: Rational, b: Rational) {
@@ -197,8 +175,6 @@ proof fn bottom_is_least(a: Rational, b: Rational) {
   (weight, y) = gcd_weights(max(a.top, -a.top), a.bottom)
   x = if a.top < 0 { -weight } else { weight }
   multiply_both_sides(x * a.top + y * a.bottom, 1, b.bottom)
-  multiply_both_sides(a.top * b.bottom, b.top * a.bottom, x)
-  scaling_keeps_order(0, x * b.top + y * b.bottom, a.bottom)
 }
 
 // The laws of order and arithmetic that the other modules' proofs use.
@@ -207,38 +183,21 @@ pub proof fn order_is_total(a: Rational, b: Rational) {
   about a.is_below(b)
   claim a.is_below(b) == not (a == b or b.is_below(a))
 
-  unfold a.is_below(b)
-  unfold b.is_below(a)
   if a.top * b.bottom == b.top * a.bottom { equal_by_cross_product(a, b) }
 }
 
 pub proof fn order_is_transitive(a: Rational, b: Rational, c: Rational) {
   about a.is_below(c), a.is_below(b)
   claim if a.is_below(c) { a.is_below(b) or b.is_below(c) }
-
-  unfold a.is_below(b)
-  unfold b.is_below(c)
-  unfold a.is_below(c)
-  scaling_keeps_order(a.top * b.bottom, b.top * a.bottom, c.bottom)
-  scaling_keeps_order(b.top * c.bottom, c.top * b.bottom, a.bottom)
-  scaling_keeps_order(a.top * c.bottom, c.top * a.bottom, b.bottom)
 }
 
-pub proof fn plus_commutes(a: Rational, b: Rational) {
-  claim a.plus(b) == b.plus(a)
-
-  unfold a.plus(b)
-  unfold b.plus(a)
-}
+pub proof fn plus_commutes(a: Rational, b: Rational) { claim a.plus(b) == b.plus(a) }
 
 pub proof fn plus_associates(a: Rational, b: Rational, c: Rational) {
   claim a.plus(b).plus(c) == a.plus(b.plus(c))
 
-  sum_of_ratios(a.top, a.bottom, b.top, b.bottom)
   own_ratio(a)
-  own_ratio(b)
   own_ratio(c)
-  sum_of_ratios(b.top, b.bottom, c.top, c.bottom)
   sum_of_ratios(a.top * b.bottom + b.top * a.bottom, a.bottom * b.bottom, c.top, c.bottom)
   sum_of_ratios(a.top, a.bottom, b.top * c.bottom + c.top * b.bottom, b.bottom * c.bottom)
 }
@@ -248,14 +207,11 @@ pub proof fn plus_then_minus(a: Rational, b: Rational, c: Rational) {
 
   plus_associates(a, b, c.negated())
   plus_associates(a, c.negated(), b)
-  plus_commutes(b, c.negated())
 }
 
 pub proof fn plus_zero(a: Rational) {
   claim a.plus(whole(0)) == a, a.minus(a) == whole(0)
 
-  unfold a.plus(whole(0))
-  unfold a.plus(a.negated())
   own_ratio(a)
 }
 
@@ -264,7 +220,6 @@ pub proof fn minus_undoes_plus(a: Rational, b: Rational) {
 
   plus_then_minus(a, b, a)
   plus_zero(a)
-  plus_zero(b)
   plus_commutes(whole(0), b)
   plus_associates(a, b, a.negated())
 }
@@ -274,16 +229,10 @@ pub proof fn difference_is_zero(a: Rational, b: Rational) {
   claim if a == b { a.minus(b) == whole(0) }
 
   minus_undoes_plus(b, a)
-  plus_zero(b)
   if a.minus(b).top == 0 { equal_by_cross_product(a.minus(b), whole(0)) }
 }
 
-pub proof fn times_one(a: Rational) {
-  claim a.times(whole(1)) == a
-
-  unfold a.times(whole(1))
-  own_ratio(a)
-}
+pub proof fn times_one(a: Rational) { claim a.times(whole(1)) == a }
 
 pub proof fn times_undoes_over(a: Rational, b: Rational) {
   require b.top != 0
@@ -292,9 +241,7 @@ pub proof fn times_undoes_over(a: Rational, b: Rational) {
   inverse = b.inverse()
   own_ratio(a)
   own_ratio(b)
-  unfold a.times(inverse)
   product_of_ratios(b.top, b.bottom, a.top * inverse.top, a.bottom * inverse.bottom)
-  multiply_both_sides(b.top * inverse.top, b.bottom * inverse.bottom, a.top * a.bottom)
   order_of_ratios(
     b.top * (a.top * inverse.top),
     b.bottom * (a.bottom * inverse.bottom),
@@ -306,39 +253,23 @@ pub proof fn times_undoes_over(a: Rational, b: Rational) {
 pub proof fn plus_keeps_order(a: Rational, b: Rational, c: Rational) {
   claim a.plus(c).is_below(b.plus(c)) == a.is_below(b)
 
-  unfold a.plus(c)
-  unfold b.plus(c)
-  unfold a.is_below(b)
   order_of_ratios(
     a.top * c.bottom + c.top * a.bottom,
     a.bottom * c.bottom,
     b.top * c.bottom + c.top * b.bottom,
     b.bottom * c.bottom,
   )
-  scaling_keeps_order(a.top * b.bottom, b.top * a.bottom, c.bottom * c.bottom)
 }
 
 // The school rules hold for ratios that aren't in lowest terms, which turns each law above into one
 // about integers.
 
-proof fn own_ratio(a: Rational) {
-  claim ratio(a.top, a.bottom) == a
-
-  equal_by_cross_product(ratio(a.top, a.bottom), a)
-}
+proof fn own_ratio(a: Rational) { claim ratio(a.top, a.bottom) == a }
 
 proof fn order_of_ratios(a: Int, b: Int, c: Int, d: Int) {
   require b > 0, d > 0
   claim ratio(a, b).is_below(ratio(c, d)) == (a * d < c * b)
   claim (ratio(a, b) == ratio(c, d)) == (a * d == c * b)
-
-  (x, y) = (ratio(a, b), ratio(c, d))
-  unfold x.is_below(y)
-  multiply_both_sides(x.top * b, a * x.bottom, d * y.bottom)
-  multiply_both_sides(y.top * d, c * y.bottom, b * x.bottom)
-  scaling_keeps_order(x.top * y.bottom, y.top * x.bottom, b * d)
-  scaling_keeps_order(a * d, c * b, x.bottom * y.bottom)
-  if a * d == c * b { equal_by_cross_product(x, y) }
 }
 
 proof fn sum_of_ratios(a: Int, b: Int, c: Int, d: Int) {
@@ -346,9 +277,6 @@ proof fn sum_of_ratios(a: Int, b: Int, c: Int, d: Int) {
   claim ratio(a, b).plus(ratio(c, d)) == ratio(a * d + c * b, b * d)
 
   (x, y) = (ratio(a, b), ratio(c, d))
-  unfold x.plus(y)
-  multiply_both_sides(x.top * b, a * x.bottom, d * y.bottom)
-  multiply_both_sides(y.top * d, c * y.bottom, b * x.bottom)
   order_of_ratios(x.top * y.bottom + y.top * x.bottom, x.bottom * y.bottom, a * d + c * b, b * d)
 }
 
@@ -357,8 +285,5 @@ proof fn product_of_ratios(a: Int, b: Int, c: Int, d: Int) {
   claim ratio(a, b).times(ratio(c, d)) == ratio(a * c, b * d)
 
   (x, y) = (ratio(a, b), ratio(c, d))
-  unfold x.times(y)
-  multiply_both_sides(x.top * b, a * x.bottom, y.top * d)
-  multiply_both_sides(y.top * d, c * y.bottom, a * x.bottom)
   order_of_ratios(x.top * y.top, x.bottom * y.bottom, a * c, b * d)
 }
