@@ -6,6 +6,8 @@ pub module
 
 part laws
 
+must only panic explicitly
+
 import ./event { Window }
 import ./fraction
 import ./rational
