@@ -9,7 +9,33 @@ fn confirm(holds: Bool, rule: Str) {
   if not holds { panic("broken: {rule}") }
 }
 
+// The events are numbered as they're put in, and a thousand start on each beat.
+fn confirm_order() {
+  events = List.filled_by(2 * bars, number => {
+    beat = number * 617 % 1000
+    Event(number, Fraction(beat), Fraction(beat + 1 + number % 3))
+  })
+
+  crowd = Piece(Fraction(0), Fraction(1000), events)
+  listed = crowd.events()
+  confirm(listed.size == events.size and is_in_order(listed), "the list is in order")
+
+  shown = crowd.window(Fraction(1, 2), Fraction(900))
+  confirm(shown.size == 900_000 and is_in_order(shown), "a window is in the list's order")
+}
+
+fn is_in_order(events: [Event<Int>]) -> Bool {
+  every at in 1..events.size { comes_before(events[at - 1], events[at]) }
+}
+
+fn comes_before(a: Event<Int>, b: Event<Int>) -> Bool {
+  (first, second) = (a.whole().start, b.whole().start)
+  first.is_less_than(second) or (first == second and a.value < b.value)
+}
+
 fn main() {
+  confirm_order()
+
   pickup = Event(1, Fraction(-1, 3), Fraction(0))
   bar = Piece(Fraction(0), Fraction(1), [pickup, Event(2, Fraction(0), Fraction(5, 4))])
 
