@@ -100,16 +100,14 @@ Event is Equal
 
 pub fn Event.new(take value: T, start: Fraction, end: Fraction) -> Event<T> fails BackwardSpan {
   claim fails == end.value().is_below(start.value())
-  claim if succeeds {
-    result.span.start == start and result.span.end == end and not result.is_partial()
-  }
+  claim if succeeds { result.is_new(old value, start, end) }
 
   Event { value, span: Span(start, end) }
 }
 
 // An event that takes no time, such as a cue or a drum hit.
 pub fn Event.instant(take value: T, time: Fraction) -> Event<T> {
-  claim result.span.start == time and result.span.end == time and not result.is_partial()
+  claim result.is_new(old value, time, time)
 
   Event { value, span: Span { start: time, end: time } }
 }
@@ -155,6 +153,10 @@ internal fn Window.cut<T: Owned + Copy>(self, event: Event<T>) -> Event<T> {
 }
 
 // The claims above are written in terms of these definitions, which are never compiled.
+
+pub spec fn Event.is_new(self, value: T, start: Fraction, end: Fraction) -> Bool {
+  identical(@value, value) and @span.start == start and @span.end == end and not @is_partial()
+}
 
 internal spec fn Event.is_shifted(self, original: Event<T>, offset: Rational) -> Bool {
   identical(@value, original.value)

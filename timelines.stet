@@ -60,11 +60,28 @@ pub fn Piece.new(entry: Fraction, exit: Fraction, take events: List<Event<T>>) -
 
 // A piece that enters at 0, with one event that lasts until its exit.
 pub fn Piece.single(take value: T, length: Fraction) -> Piece<T> fails BackwardSpan {
+  claim fails == (length.value().top < 0)
+  claim if succeeds {
+    result.entry.value() == rational.whole(0) and result.exit == length
+  }
+
+  claim if succeeds { result.distance() == length.value() }
+  claim if succeeds {
+    result.contents.size == 1 and result.contents[0].is_new(old value, result.entry, result.exit)
+  }
+
+  proof rational.plus_zero(length.value())
   Piece(Fraction(0), length, [Event(value, Fraction(0), length)])
 }
 
 // A piece that enters at 0 and has no events. Joining a rest of negative length steps back in time.
-pub fn Piece.rest(length: Fraction) -> Piece<T> { Piece(Fraction(0), length, []) }
+pub fn Piece.rest(length: Fraction) -> Piece<T> {
+  claim result.entry.value() == rational.whole(0), result.exit == length
+  claim result.distance() == length.value(), result.contents.is_empty()
+
+  proof rational.plus_zero(length.value())
+  Piece(Fraction(0), length, [])
+}
 
 // Sets the marks, and leaves the events where they are.
 pub fn Piece.with_marks(take self, entry: Fraction, exit: Fraction) -> Piece<T> {

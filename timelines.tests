@@ -41,6 +41,16 @@ test "a single event fills its piece, and a rest has none" {
   expect shown(Piece.rest(quarters(-1))) == "[0 to -1/4] "
 }
 
+test "a single event or a rest has just the length that it was given" (top: Int, bottom: u64) {
+  length = Fraction(top, Int(bottom / 4) + 1).mul(Fraction(each(1, 1001, Int.max_value())))
+  expect Piece<Int>.rest(length) == Piece<Int>(Fraction(0), length, [])
+  if top < 0 {
+    expect Piece.single(7, length) fails BackwardSpan { .. }
+  } else {
+    expect Piece.single(7, length) == Piece(Fraction(0), length, [Event(7, Fraction(0), length)])
+  }
+}
+
 test "the marks move without the events" {
   marked = phrase().with_marks(quarters(-1), quarters(6))
   expect marked.length() == quarters(7)
