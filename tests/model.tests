@@ -4,7 +4,8 @@
 import big { Integer }
 import timelines { Event, Fraction, Piece }
 
-data Note { name: Int, start: Integer, end: Integer, is_partial: Bool = false }
+// `whole` is the start and end that a partial note had before it was cut.
+data Note { name: Int, start: Integer, end: Integer, whole: (Integer, Integer)? = none }
 data Model { ticks_per_unit: Integer, entry: Integer, exit: Integer, notes: List<Note> }
 
 // Generated times are in thirds, and close together so that they often coincide.
@@ -18,12 +19,20 @@ data Sketch { entry: Thirds, exit: Thirds, notes: Notes }
 type Step =
   | join(Sketch)
   | join_onto(Sketch)
+  | join_single(Length)
+  | join_rest(Thirds)
   | layer(Sketch)
+  | layer_onto(Sketch)
+  | mark(Thirds, Thirds)
   | repeat(Count)
   | stretch(Thirds)
+  | stretch_slightly
   | reverse
   | fit(Thirds, Thirds)
+  | fit_to(Sketch)
   | trim(Thirds, Length)
+  | trim_from(Thirds)
+  | trim_to(Thirds)
 
 type Steps = List<Step> where it.size <= 6
 
@@ -64,14 +73,17 @@ fn ticks(count: Int, ticks_per_unit: Integer) -> Integer {
 
 fn is_before(a: Integer, b: Integer) -> Bool { a.compare(b) < 0 }
 
+fn earlier_first(a: Integer, b: Integer) -> (Integer, Integer) {
+  if is_before(b, a) { (b, a) } else { (a, b) }
+}
+
+fn Note.uncut(self) -> (Integer, Integer) { @whole else (@start, @end) }
+
 fn Model.retimed(self, change: fn(Integer) -> Integer) -> Model {
   notes = @notes.map(note => {
-    (start, end) = (change(note.start), change(note.end))
-    if is_before(end, start) {
-      Note { ..note, start: end, end: start }
-    } else {
-      Note { ..note, start, end }
-    }
+    (start, end) = earlier_first(change(note.start), change(note.end))
+    whole = note.whole.map(((first, last)) => earlier_first(change(first), change(last)))
+    Note { name: note.name, start, end, whole }
   })
 
   Model { ..self, entry: change(@entry), exit: change(@exit), notes }
@@ -112,18 +124,20 @@ fn Model.fitted(self, entry: Int, exit: Int) -> Model? {
   scaled.entering_at(ticks(entry, scaled.ticks_per_unit))
 }
 
-fn Model.trimmed(self, first: Int, last: Int) -> Model {
-  (from, to) = (ticks(first, @ticks_per_unit), ticks(last, @ticks_per_unit))
+fn Model.trimmed(self, first: Int?, last: Int?) -> Model {
   var notes = List<Note>()
   for note in @notes {
+    // A side that has no limit is as good as one that's beyond the note.
+    from = first.map(count => ticks(count, @ticks_per_unit)) else note.start.sub_int(1)
+    to = last.map(count => ticks(count, @ticks_per_unit)) else note.end.add_int(1)
     if note.start == note.end {
       if not is_before(note.start, from) and is_before(note.start, to) { notes.push(note) }
       continue
     }
 
     var part = note
-    if is_before(part.start, from) { part = Note { ..part, start: from, is_partial: true } }
-    if is_before(to, part.end) { part = Note { ..part, end: to, is_partial: true } }
+    if is_before(part.start, from) { part = Note { ..part, start: from, whole: note.uncut() } }
+    if is_before(to, part.end) { part = Note { ..part, end: to, whole: note.uncut() } }
     if is_before(part.start, part.end) { notes.push(part) }
   }
 
@@ -146,9 +160,11 @@ fn Model.is_at(self, tick: Integer, time: Fraction) -> Bool {
 fn Model.lists(self, events: [Event<Int>]) -> Bool {
   events.size == @notes.size and every at, note in @notes {
     events[at].value == note.name
-      and events[at].is_partial() == note.is_partial
+      and events[at].is_partial() == (note.whole is not none)
       and @is_at(note.start, events[at].span.start)
       and @is_at(note.end, events[at].span.end)
+      and @is_at(note.uncut().0, events[at].whole().start)
+      and @is_at(note.uncut().1, events[at].whole().end)
   }
 }
 
@@ -162,9 +178,27 @@ fn take_step(step: Step, name: Int, edit piece: Piece<Int>, edit model: Model) {
       piece = first.piece(name).then(piece)
       model = first.model(name, model.ticks_per_unit).joined(model)
     }
+    :join_single(length) => {
+      piece = piece.then(Piece.single(name, thirds(length)))
+      single = Sketch { entry: 0, exit: length, notes: [(0, length)] }
+      model = model.joined(single.model(name, model.ticks_per_unit))
+    }
+    :join_rest(length) => {
+      piece = piece.then(Piece.rest(thirds(length)))
+      model.exit = model.exit.add(ticks(length, model.ticks_per_unit))
+    }
     :layer(other) => {
       piece = piece.layer(other.piece(name))
       model = model.layered(other.model(name, model.ticks_per_unit))
+    }
+    :layer_onto(base) => {
+      piece = base.piece(name).layer(piece)
+      model = base.model(name, model.ticks_per_unit).layered(model)
+    }
+    :mark(entry, exit) => {
+      piece = piece.with_marks(thirds(entry), thirds(exit))
+      model.entry = ticks(entry, model.ticks_per_unit)
+      model.exit = ticks(exit, model.ticks_per_unit)
     }
     :repeat(count) => {
       piece = piece.repeat(count)
@@ -174,6 +208,12 @@ fn take_step(step: Step, name: Int, edit piece: Piece<Int>, edit model: Model) {
     :stretch(factor) => {
       piece = piece.stretch(thirds(factor))
       model = model.stretched(Integer.from_int(factor), Integer.from_int(3))
+    }
+    // This takes the times' terms past 64 bits, but leaves them near the windows.
+    :stretch_slightly => {
+      (top, bottom) = (Int.max_value(), Int.max_value() - 2)
+      piece = piece.stretch(Fraction(top, bottom))
+      model = model.stretched(Integer.from_int(top), Integer.from_int(bottom))
     }
     :reverse => {
       piece = piece.reverse()
@@ -188,9 +228,23 @@ fn take_step(step: Step, name: Int, edit piece: Piece<Int>, edit model: Model) {
     } else {
       expect piece.fit(thirds(entry), thirds(exit)) fails timelines.NoLength { .. }
     }
+    :fit_to(other) => if model.fitted(other.entry, other.exit) is some(fitted) {
+      piece = piece.fit_to(other.piece(name))
+      model = fitted
+    } else {
+      expect piece.fit_to(other.piece(name)) fails timelines.NoLength { .. }
+    }
     :trim(from, length) => {
       piece = piece.trim(thirds(from), thirds(from + length))
       model = model.trimmed(from, from + length)
+    }
+    :trim_from(from) => {
+      piece = piece.trim(from: thirds(from))
+      model = model.trimmed(from, none)
+    }
+    :trim_to(to) => {
+      piece = piece.trim(to: thirds(to))
+      model = model.trimmed(none, to)
     }
   }
 }
