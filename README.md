@@ -62,4 +62,4 @@ A piece keeps all its events in memory, including each repeat. `song = song.then
 
 The proofs are checked for events that hold an Int, and the code never looks at an event's value. They cover calls that return, so they don't rule out running out of memory.
 
-The order of `events()` and `window()` is only tested, by comparing generated arrangements with a plain model. `single`, `rest`, `to_float` and printing are only tested too. `Fraction(n, 0)` is checked at run time, and panics.
+`events()` and `window()` are proved to go by start, with ties as they were put in, provided that comparing any two starts would return. `to_float` and printing are only tested. `Fraction(n, 0)` is checked at run time, and panics.

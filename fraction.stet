@@ -103,6 +103,8 @@ pub fn Fraction.div(self, divisor: Fraction) -> Fraction? {
 
 pub fn Fraction.is_less_than(self, other: Fraction) -> Bool {
   claim result == @value().is_below(other.value())
+  claim terminates
+  claim never panics except ["deep recursion"]
 
   if @form is :small(a, b) and other.form is :small(c, d) { return i128(a) * d < i128(c) * b }
 
@@ -208,6 +210,9 @@ pub proof fn equal_by_value(a: Fraction, b: Fraction) {
     x.denominator.equals_by_value(y.denominator)
   }
 }
+
+// Whether the numerator and the denominator are each less than 2^63 away from 0.
+pub spec fn Fraction.is_small(self) -> Bool { is_word(@value().top) and is_word(@value().bottom) }
 
 spec fn Form.top(self) -> Int {
   match self {

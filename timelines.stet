@@ -10,6 +10,7 @@ must only panic explicitly
 
 import ./event { Window }
 import ./fraction
+import ./order { can_compare, in_order, is_listing }
 import ./rational
 
 pub type Fraction = fraction.Fraction
@@ -225,6 +226,7 @@ pub fn Piece.trim(self, from: Fraction? = none, to: Fraction? = none) -> Piece<T
 // were put in.
 pub fn Piece.events(self) -> List<Event<T>> {
   claim is_permutation(result, @contents)
+  claim if can_compare(@contents) { is_listing(result, @contents) }
 
   in_order(@contents)
 }
@@ -237,7 +239,12 @@ pub fn Piece.window(self, from: Fraction, to: Fraction) -> List<Event<T>> fails 
     is_cut_in_any_order(result, @shown_in(event.window_of(from, to)), event.window_of(from, to))
   }
 
+  claim if succeeds and can_compare(@contents) {
+    is_cut_in_order(result, @shown_in(event.window_of(from, to)), event.window_of(from, to))
+  }
+
   window = Window(from, to)
+  proof order.can_compare_some(@contents, each => window.shares_time_with(each.span))
   shown = in_order(@meeting(window))
   cut(shown, window)
 }
@@ -269,19 +276,6 @@ fn with_shifted<T: Owned + Copy>(
   claim is_extension(result, old events, added, offset.value())
 
   events.append(added.map(each => each.shift(offset)))
-  events
-}
-
-fn in_order<T: Owned + Copy>(take events: List<Event<T>>) -> List<Event<T>> {
-  claim is_permutation(result, old events)
-
-  // std only claims a sorted result if every comparison is known to return, and the prover can't
-  // rule out that multiplying huge numbers runs out of stack.
-  tested claim every at in 1..result.size {
-    not result[at].span.start.value().is_below(result[at - 1].span.start.value())
-  }
-
-  events.sort_with((a, b) => a.span.start.is_less_than(b.span.start))
   events
 }
 
@@ -340,6 +334,14 @@ spec fn Piece.shown_in(self, window: Window) -> [Event<T>] {
 
 spec fn is_cut<T: Owned + Copy>(parts: [Event<T>], events: [Event<T>], window: Window) -> Bool {
   parts.size == events.size and every at, part in parts { part.is_cut(events[at], window) }
+}
+
+spec fn is_cut_in_order<T: Owned + Copy>(
+  parts: [Event<T>],
+  events: [Event<T>],
+  window: Window,
+) -> Bool {
+  any listed: List<Event<T>> { is_listing(listed, events) and is_cut(parts, listed, window) }
 }
 
 spec fn is_cut_in_any_order<T: Owned + Copy>(

@@ -1,0 +1,72 @@
+// The order in which events are listed: by start, and then as they were put in.
+
+import ./event { Event }
+
+internal fn in_order<T: Owned + Copy>(take events: List<Event<T>>) -> List<Event<T>> {
+  claim is_permutation(result, old events)
+  claim if can_compare(old events) { is_listing(result, old events) }
+
+  // The proof stops at that condition, and the tests don't.
+  tested claim every at in 1..result.size {
+    not result[at].span.start.value().is_below(result[at - 1].span.start.value())
+  }
+
+  spec given = events
+  proof if can_compare(given) { comparisons_agree(given) }
+  prove if can_compare(given) {
+    is_strict_weak_order(events, (a, b) => is_earlier(a, b) == true)
+  }
+
+  events.sort_with((a, b) => is_earlier(a, b) == true)
+  prove if can_compare(given) { events.sorted((a, b) => is_earlier(a, b) == true) }
+  prove if can_compare(given) {
+    keeps_ties(events, given, (a, b) => is_earlier(a, b) == true)
+  }
+
+  events
+}
+
+// This never returns none. std's claims about a sort need a comparison that has an answer for any
+// two items, and to a proof, an optional result is none if the call doesn't return. Without
+// `inline`, sorting takes a fifth longer.
+inline fn is_earlier<T: Owned + Copy>(a: Event<T>, b: Event<T>) -> Bool? {
+  a.span.start.is_less_than(b.span.start)
+}
+
+// Whether `listed` has each of the events once, in order of start, with those that start together
+// in the order that they have in `events`.
+internal spec fn is_listing<T: Owned + Copy>(listed: [Event<T>], events: [Event<T>]) -> Bool {
+  listed.sorted(starts_before) and keeps_ties(listed, events, starts_before)
+}
+
+internal spec fn starts_before<T: Owned + Copy>(a: Event<T>, b: Event<T>) -> Bool {
+  a.span.start.value().is_below(b.span.start.value())
+}
+
+// Whether comparing any two of the starts would return. That's only false if multiplying their
+// terms would run out of stack or memory, which the prover can't rule out for numbers of any size.
+internal spec fn can_compare<T: Owned + Copy>(events: [Event<T>]) -> Bool {
+  every a in events {
+    every b in events { a.span.start.is_less_than(b.span.start) returns _ }
+  }
+}
+
+internal proof fn small_times_can_be_compared(events: [Event<Int>]) {
+  claim if every each in events { each.span.start.is_small() } { can_compare(events) }
+}
+
+proof fn comparisons_agree<T: Owned + Copy>(events: [Event<T>]) {
+  require can_compare(events)
+  claim every a in events {
+    every b in events { is_earlier(a, b) == starts_before(a, b) }
+  }
+}
+
+internal proof fn can_compare_some<T: Owned + Copy>(
+  events: [Event<T>],
+  keep: fn(Event<T>) -> Bool,
+) {
+  claim if can_compare(events) { can_compare(events.filter(keep)) }
+
+  filter_is(events, keep)
+}
