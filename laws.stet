@@ -23,6 +23,29 @@ pub proof fn joining_is_associative(a: Piece<Int>, b: Piece<Int>, c: Piece<Int>)
   )
 }
 
+// A window is the event list, less what shares no time with it, and with the rest cut to fit.
+pub proof fn window_is_part_of_the_list(piece: Piece<Int>, from: Fraction, to: Fraction) {
+  spec window = event.window_of(from, to)
+  claim if can_compare(piece.contents) and piece.window(from, to) returns parts {
+    is_cut(parts, piece.events().filter(each => window.shares_time_with(each.span)), window)
+  }
+
+  if can_compare(piece.contents) {
+    prove every shown: List<Event<Int>> {
+      if is_listing(shown, piece.shown_in(window)) {
+        identical(shown, piece.events().filter(each => window.shares_time_with(each.span)))
+      }
+    } by {
+      order.filter_keeps_listing(
+        piece.events(),
+        piece.contents,
+        shown,
+        each => window.shares_time_with(each.span),
+      )
+    }
+  }
+}
+
 proof fn marks_agree(a: Piece<Int>, b: Piece<Int>) {
   require a.entry == b.entry, a.distance() == b.distance()
   claim a.exit == b.exit

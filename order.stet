@@ -1,5 +1,7 @@
 // The order in which events are listed: by start, and then as they were put in.
 
+part proofs/order
+
 import ./event { Event }
 
 internal fn in_order<T: Owned + Copy>(take events: List<Event<T>>) -> List<Event<T>> {
