@@ -23,6 +23,33 @@ pub proof fn joining_is_associative(a: Piece<Int>, b: Piece<Int>, c: Piece<Int>)
   )
 }
 
+// A player that follows the list never has to go back in time.
+pub proof fn the_list_never_goes_back(piece: Piece<Int>, earlier: Int, later: Int) {
+  spec listed = piece.events()
+  claim if can_compare(piece.contents) and 0 <= earlier <= later < listed.size {
+    not listed[later].span.start.value().is_below(listed[earlier].span.start.value())
+  }
+}
+
+// Events that start together are never swapped, as a note's release and its next strike might be.
+pub proof fn ties_are_never_swapped(piece: Piece<Int>, time: Fraction) {
+  claim if can_compare(piece.contents) {
+    piece.events().filter(each => each.span.start == time)
+      == piece.contents.filter(each => each.span.start == time)
+  }
+
+  if can_compare(piece.contents) {
+    tied = piece.contents.filter(each => each.span.start == time)
+    order.sorted_is_its_own_listing(tied)
+    order.filter_keeps_listing(
+      piece.events(),
+      piece.contents,
+      tied,
+      each => each.span.start == time,
+    )
+  }
+}
+
 // A window is the event list, less what shares no time with it, and with the rest cut to fit.
 pub proof fn window_is_part_of_the_list(piece: Piece<Int>, from: Fraction, to: Fraction) {
   spec window = event.window_of(from, to)

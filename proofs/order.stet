@@ -17,6 +17,13 @@ internal proof fn filter_keeps_listing(
   filter_commutes(events, keep)
 }
 
+internal proof fn sorted_is_its_own_listing(events: [Event<Int>]) {
+  require events.sorted(starts_before)
+  claim is_listing(events, events)
+
+  keeps_ties_by_indexes(events, events, range_list(0, events.size), starts_before)
+}
+
 spec fn by_start(events: [Event<Int>]) -> [Event<Int>] {
   claim result.size == events.size
 
