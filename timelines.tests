@@ -183,3 +183,43 @@ test "a partial event stays partial, and its whole span moves with it" {
   expect shown(part.reverse()) == "[0 to 1] tune 1/2..3/4 of 1/4..1"
   expect shown(part.stretch(Fraction(0))) == "[0 to 0] tune 0 of 0"
 }
+
+test "joining the two parts of an event doesn't merge them" {
+  note = Piece<Text>.single("note", Fraction(1))
+  first = note.trim(to: quarters(1)).with_marks(quarters(0), quarters(1))
+  second = note.trim(from: quarters(1)).with_marks(quarters(1), quarters(4))
+  expect shown(first.then(second)) == "[0 to 1] note 0..1/4 of 0..1, note 1/4..1 of 0..1"
+}
+
+test "a trim lists events that it cuts to one start as they were put in" {
+  piece = piece_of(0, 4, [("late", 1, 4), ("early", 0, 4)])
+  expect piece.trim(from: quarters(2)).events().map(each => each.value) == ["late", "early"]
+}
+
+test "pieces differ if a mark, an event or the order of putting them in does" {
+  piece = piece_of(0, 4, [("a", 0, 1), ("b", 1, 2)])
+  expect piece == piece_of(0, 4, [("a", 0, 1), ("b", 1, 2)])
+  expect piece != piece_of(1, 4, [("a", 0, 1), ("b", 1, 2)])
+  expect piece != piece_of(0, 5, [("a", 0, 1), ("b", 1, 2)])
+  expect piece != piece_of(0, 4, [("a", 0, 1), ("c", 1, 2)])
+  expect piece != piece_of(0, 4, [("a", 0, 1), ("b", 1, 3)])
+  expect piece != piece_of(0, 4, [("b", 1, 2), ("a", 0, 1)])
+  expect piece != piece_of(0, 4, [("a", 0, 1), ("b", 1, 3)]).trim(to: quarters(2))
+}
+
+fn refusal<E: Shown>(call: fn() -> Piece<Text> fails E) -> Text {
+  _ = call() catch e { return "{e}" }
+  "not refused"
+}
+
+test "a refusal says what was wrong" {
+  expect refusal(() => Piece<Text>.single("note", quarters(-1)))
+    == "a span can't start at 0 and end earlier, at -1/4"
+  expect refusal(() => phrase().trim(quarters(3), quarters(1)))
+    == "a span can't start at 3/4 and end earlier, at 1/4"
+  expect refusal(() => piece_of(4, 4, []).fit(quarters(4), quarters(7)))
+    == "a piece that has no length can't be stretched to a length of 3/4"
+  expect refusal(() => phrase().repeat(0)) == "a piece has to be played at least once"
+  expect refusal(() => phrase().repeat(Int.max_value()))
+    == "that many repeats would have more events than a list can hold"
+}
