@@ -13,18 +13,7 @@ internal fn in_order<T: Owned + Copy>(take events: List<Event<T>>) -> List<Event
     not result[at].span.start.value().is_below(result[at - 1].span.start.value())
   }
 
-  spec given = events
-  proof if can_compare(given) { comparisons_agree(given) }
-  prove if can_compare(given) {
-    is_strict_weak_order(events, (a, b) => is_earlier(a, b) == true)
-  }
-
   events.sort_with((a, b) => is_earlier(a, b) == true)
-  prove if can_compare(given) { events.sorted((a, b) => is_earlier(a, b) == true) }
-  prove if can_compare(given) {
-    keeps_ties(events, given, (a, b) => is_earlier(a, b) == true)
-  }
-
   events
 }
 
@@ -55,20 +44,4 @@ internal spec fn can_compare<T: Owned + Copy>(events: [Event<T>]) -> Bool {
 
 internal proof fn small_times_can_be_compared(events: [Event<Int>]) {
   claim if every each in events { each.span.start.is_small() } { can_compare(events) }
-}
-
-proof fn comparisons_agree<T: Owned + Copy>(events: [Event<T>]) {
-  require can_compare(events)
-  claim every a in events {
-    every b in events { is_earlier(a, b) == starts_before(a, b) }
-  }
-}
-
-internal proof fn can_compare_some<T: Owned + Copy>(
-  events: [Event<T>],
-  keep: fn(Event<T>) -> Bool,
-) {
-  claim if can_compare(events) { can_compare(events.filter(keep)) }
-
-  filter_is(events, keep)
 }

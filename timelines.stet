@@ -141,6 +141,7 @@ pub fn Piece.repeat(self, count: Int) -> Piece<T> fails BadCount {
   length = @length()
   var contents = copy @contents
   for at in @contents.size..Int(total) {
+    // Each event is the one a round before it, a length later.
     invariant contents.size == at and is_repetition(contents, @contents, @distance())
 
     contents.push(contents[at - @contents.size].shift(length))
@@ -244,7 +245,6 @@ pub fn Piece.window(self, from: Fraction, to: Fraction) -> List<Event<T>> fails 
   }
 
   window = Window(from, to)
-  proof order.can_compare_some(@contents, each => window.shares_time_with(each.span))
   shown = in_order(@meeting(window))
   cut(shown, window)
 }

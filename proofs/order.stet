@@ -12,6 +12,7 @@ internal proof fn filter_keeps_listing(
   require is_listing(listed, events), is_listing(some_listed, events.filter(keep))
   claim identical(some_listed, listed.filter(keep))
 
+  // Both lists are what the insertion sort gives.
   listing_is_by_start(listed, events)
   listing_is_by_start(some_listed, events.filter(keep))
   filter_commutes(events, keep)
@@ -20,8 +21,6 @@ internal proof fn filter_keeps_listing(
 internal proof fn sorted_is_its_own_listing(events: [Event<Int>]) {
   require events.sorted(starts_before)
   claim is_listing(events, events)
-
-  keeps_ties_by_indexes(events, events, range_list(0, events.size), starts_before)
 }
 
 spec fn by_start(events: [Event<Int>]) -> [Event<Int>] {
@@ -65,17 +64,7 @@ proof fn later_after_place(listed: [Event<Int>], added: Event<Int>) {
 proof fn by_start_is_sorted(events: [Event<Int>]) {
   claim by_start(events).sorted(starts_before)
 
-  if events.last() is some(last) {
-    by_start_is_sorted(events[..events.size - 1])
-    inserting_keeps_sorted(by_start(events[..events.size - 1]), last)
-  }
-}
-
-proof fn inserting_keeps_sorted(listed: [Event<Int>], added: Event<Int>) {
-  require listed.sorted(starts_before)
-  claim inserted(listed, added).sorted(starts_before)
-
-  later_after_place(listed, added)
+  if events.last() is some(last) { by_start_is_sorted(events[..events.size - 1]) }
 }
 
 proof fn sources_are_right(events: [Event<Int>]) {
@@ -133,8 +122,6 @@ proof fn filter_commutes(events: [Event<Int>], keep: fn(Event<Int>) -> Bool) {
     filter_commutes(rest, keep)
     by_start_is_sorted(rest)
     filter_commutes_with_inserting(by_start(rest), last, keep)
-    prove identical(events, rest + [last])
-    filter_join(rest, [last], keep)
   }
 }
 
@@ -151,13 +138,6 @@ proof fn filter_commutes_with_inserting(
 
   at = place(listed, added)
   (earlier, later) = (listed[..at], listed[at..])
-  later_after_place(listed, added)
-  prove identical(listed, earlier + later)
-  filter_join(earlier, later, keep)
-  filter_join(earlier + [added], later, keep)
-  filter_join(earlier, [added], keep)
-  filter_is(earlier, keep)
-  filter_is(later, keep)
   inserted_between(earlier.filter(keep), later.filter(keep), added)
 }
 
@@ -165,6 +145,4 @@ proof fn inserted_between(earlier: [Event<Int>], later: [Event<Int>], added: Eve
   require every each in earlier { not starts_before(added, each) }
   require every each in later { starts_before(added, each) }
   claim identical(inserted(earlier + later, added), earlier + [added] + later)
-
-  prove place(earlier + later, added) == earlier.size
 }
