@@ -12,7 +12,7 @@
 2. Joining puts the second piece's entry on the first one's exit, and the distances between their marks add exactly.
 3. It doesn't matter how I group my joins: I get the same piece.
 4. I never lose an event unless I trim it away.
-5. My event list is in order of time, and a window shows all of it that's inside the window and nothing else.
+5. My event list is in order of time, and events that start together are in the order that I put them in. A window shows all of it that's inside the window, in that order, and nothing else.
 6. An event that a window or a trim has cut is marked as partial, and no other is.
 7. Fitting lands a piece's marks exactly where I asked. It's refused only if that would mean stretching a piece that has no length.
 

@@ -54,12 +54,22 @@ A piece keeps all its events in memory, including each repeat. `song = song.then
 
 ## What's proved
 - Arithmetic on times, and comparing them, are exact.
+- A new event or piece, including a `single` or a `rest`, has just the values, times and marks that it was given. An event or a `single` is refused exactly when it would end before it starts.
 - Joining moves the second piece's entry onto the first one's exit, and the distances between marks add exactly.
 - Joining is associative: `a.then(b).then(c) == a.then(b.then(c))`.
 - Joining, layering, repeating, stretching, reversing and fitting keep every event, with its value and whether it's partial, and put it at the time described above. `events()` lists each event once.
 - A trim or a window has each event that shares some time with it, cut to exactly that time, and no others. An event is marked as partial exactly when that shortened it, or it was partial already.
+- `events()` goes by start, and events that start together come in the order that they were put in, however long the list is. A window has its events in the order that `events()` has them. This has one condition, which is given below.
 - Fitting lands the marks on the given times, and is refused exactly when the piece has no length and the two times differ.
 
-The proofs are checked for events that hold an Int, and the code never looks at an event's value. They cover calls that return, so they don't rule out running out of memory.
+### Where the proofs stop
+- They cover calls that return, so they don't rule out running out of memory or stack. They assume the claims of std and `big`.
+- The order is proved on the condition that comparing any two of the piece's starts would return. That's proved too if their numerators and denominators are less than 2^63 away from 0. With larger terms, it's proved that a comparison can only fail to return by running out of stack or memory.
+- They're checked for events that hold an Int, and the code never looks at an event's value.
 
-`events()` and `window()` are proved to go by start, with ties as they were put in, provided that comparing any two starts would return. `to_float` and printing are only tested. `Fraction(n, 0)` is checked at run time, and panics.
+### What's only tested or checked
+- `to_float`, printing, and the details that a refusal carries are only tested.
+- Speed is only tested, by taking a million events through each operation.
+- `Fraction(n, 0)` is checked at run time, and panics.
+
+The tests also compare generated arrangements with a plain model, and check the order of long lists and of times with large terms.
