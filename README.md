@@ -69,7 +69,7 @@ A piece keeps all its events in memory, including each repeat. `song = song.then
 
 ### What's only tested or checked
 - `to_float`, printing, and the details that a refusal carries are only tested.
-- Speed is only tested, by taking a million events through each operation.
+- The times under Cost were measured by hand. A script takes a million events through each operation, but would only notice a very large slowdown.
 - `Fraction(n, 0)` is checked at run time, and panics.
 
 The tests also compare generated arrangements with a plain model, and check the order of long lists and of times with large terms.
