@@ -1,7 +1,8 @@
 // Times what a user does with times of thousands of digits. A tempo that changes on each note soon
 // makes those, since each note brings a denominator of its own.
 
-import timelines { Fraction, Piece }
+import big { Integer }
+import timelines { Event, Fraction, Piece }
 
 const notes = 10_000
 
@@ -27,4 +28,66 @@ fn confirm_ramp() {
   if seconds.to_fixed(3) != "5493.395" { panic("the ramp lasts {seconds} s") }
 }
 
-fn main() { confirm_ramp() }
+// Each way of bringing two times together.
+type Call = add | sub | mul | div | min | max | then | layer | stretch | fit | window
+
+fn Call.make(self, a: Fraction, b: Fraction) -> Fraction {
+  (zero, one) = (Fraction(0), Fraction(1))
+  note = Piece(zero, one, [Event.instant(1, a)])
+  match self {
+    :add => a.add(b)
+    :sub => a.sub(b)
+    :mul => a.mul(b)
+    :div => a.div(b) else panic("no sample is 0")
+    :min => a.min(b)
+    :max => a.max(b)
+    :then => Piece<Int>.rest(b).then(note).exit
+    :layer => Piece<Int>(b, b, []).layer(note).exit
+    :stretch => note.stretch(b).exit
+    :fit => note.fit(zero, b).exit
+    :window => note.window(b.min(zero), b.max(zero)).first()?.span.start else zero
+  }
+}
+
+// Returns the shortest of a few runs, since a busy machine can hold up any one.
+fn time_of<E>(work: fn() -> Integer fails E) -> Duration fails E {
+  var shortest = 1h, answers = List<Integer>()
+  for _ in 0..5 {
+    start = Clock.monotonic()
+    answers.push(work())
+    shortest = min(shortest, Clock.monotonic() - start)
+  }
+
+  // Using the answers keeps the work from being optimized away.
+  if answers.any(answer => answer != answers[0]) { panic("the runs disagree") }
+  shortest
+}
+
+// Combining a long time with a short one needs only some dozens of passes over the long one's
+// digits. The limit is in passes, so that it doesn't depend on the machine.
+fn confirm_few_passes(long: Fraction, short: Fraction) {
+  divisor = Integer.from_int(1_000_003)
+  pass = time_of(() => long.numerator().div_rem_floor(divisor)?.quotient else never)
+  for call in Call.all {
+    for (a, b) in [(long, short), (short, long)] {
+      taken = time_of(() => call.make(a, b).numerator())
+      if taken > pass * 500 {
+        panic("{call.name} with {short} took {taken}, and a pass {pass}")
+      }
+    }
+  }
+}
+
+fn main() {
+  // Its terms have about 28,000 digits each.
+  var long = Fraction(7, 6)
+  for _ in 0..15 { long = long.mul(long) }
+
+  // A short time may share a factor with either of its terms, or with neither.
+  confirm_few_passes(long, Fraction(1))
+  confirm_few_passes(long, Fraction(-5, 11))
+  confirm_few_passes(long, Fraction(9, 14))
+  confirm_few_passes(long, Fraction(Int.max_value(), 1 << 62))
+
+  confirm_ramp()
+}
