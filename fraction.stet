@@ -54,14 +54,30 @@ pub fn Fraction.denominator(self) -> Integer {
 
 pub fn Fraction.add(self, other: Fraction) -> Fraction {
   claim result.value() == @value().plus(other.value())
+  claim terminates
+  claim never panics except ["deep recursion"]
 
   if @form is :small(a, b) and other.form is :small(c, d) {
     return reduce_wide(i128(a) * d + i128(c) * b, i128(b) * d)
   }
 
-  left = @numerator().mul(other.denominator())
-  right = other.numerator().mul(@denominator())
-  reduce(left.add(right), @denominator().mul(other.denominator()))
+  // Only what the denominators share can cancel. Reducing the whole sum instead would take time in
+  // proportion to the square of its digits, even if one of the two fractions is short.
+  (first, second) = (@denominator(), other.denominator())
+  shared = greatest_common_divisor(first.magnitude, second.magnitude).to_integer()
+  proof rational.dividing_by_gcd_reduces(first.value(), second.value())
+  (own, others) = (exact_quotient(first, shared), exact_quotient(second, shared))
+  part = reduce(@numerator().mul(others).add(other.numerator().mul(own)), shared)
+  proof rational.sum_is_reduced(
+    @value(),
+    other.value(),
+    shared.value(),
+    own.value(),
+    others.value(),
+    part.value(),
+  )
+
+  from_lowest_terms(part.numerator(), part.denominator().mul(own).mul(others))
 }
 
 pub fn Fraction.neg(self) -> Fraction {
@@ -81,12 +97,21 @@ pub fn Fraction.sub(self, other: Fraction) -> Fraction {
 
 pub fn Fraction.mul(self, other: Fraction) -> Fraction {
   claim result.value() == @value().times(other.value())
+  claim terminates
+  claim never panics except ["deep recursion"]
 
   if @form is :small(a, b) and other.form is :small(c, d) {
     return reduce_wide(i128(a) * c, i128(b) * d)
   }
 
-  reduce(@numerator().mul(other.numerator()), @denominator().mul(other.denominator()))
+  // As in `add`, the terms are canceled before they're combined.
+  left = reduce(@numerator(), other.denominator())
+  right = reduce(other.numerator(), @denominator())
+  proof rational.product_is_reduced(@value(), other.value(), left.value(), right.value())
+  from_lowest_terms(
+    left.numerator().mul(right.numerator()),
+    left.denominator().mul(right.denominator()),
+  )
 }
 
 // Returns none if the divisor is zero.

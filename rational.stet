@@ -177,6 +177,127 @@ proof fn bottom_is_least(a: Rational, b: Rational) {
   multiply_both_sides(x * a.top + y * a.bottom, 1, b.bottom)
 }
 
+// Two numbers have no common factor exactly when 1 is a sum of multiples of them.
+
+spec fn unit_weights(top: Int, bottom: Int) -> (Int, Int) {
+  opaque
+
+  require is_in_lowest_terms(top, bottom)
+  claim result.0 * top + result.1 * bottom == 1
+
+  (x, y) = gcd_weights(max(top, -top), bottom)
+  (if top < 0 { -x } else { x }, y)
+}
+
+proof fn lowest_by_weights(top: Int, bottom: Int, x: Int, y: Int) {
+  require bottom > 0, x * top + y * bottom == 1
+  claim is_in_lowest_terms(top, bottom)
+
+  size = max(top, -top)
+  (p, q) = cofactors(size, bottom)
+  weight = if top < 0 { -x } else { x }
+  prove (weight * p + y * q) * gcd(size, bottom) == 1
+  scaling_keeps_order(0, weight * p + y * q, gcd(size, bottom))
+}
+
+proof fn bottoms_multiply(top: Int, first: Int, second: Int) {
+  require is_in_lowest_terms(top, first), is_in_lowest_terms(top, second)
+  claim is_in_lowest_terms(top, first * second)
+
+  (x, y) = unit_weights(top, first)
+  (z, w) = unit_weights(top, second)
+  lowest_by_weights(top, first * second, x + y * first * z, y * w)
+}
+
+proof fn tops_multiply(first: Int, second: Int, bottom: Int) {
+  require is_in_lowest_terms(first, bottom), is_in_lowest_terms(second, bottom)
+  claim is_in_lowest_terms(first * second, bottom)
+
+  (x, y) = unit_weights(first, bottom)
+  (z, w) = unit_weights(second, bottom)
+  lowest_by_weights(first * second, bottom, x * z, y + x * first * w)
+}
+
+// What `ratio` divides out of both terms.
+spec fn canceled(top: Int, bottom: Int) -> Int {
+  opaque
+
+  require bottom > 0
+  claim result > 0,
+    ratio(top, bottom).top * result == top,
+    ratio(top, bottom).bottom * result == bottom
+
+  proof dividing_by_gcd_reduces(top, bottom)
+
+  gcd(max(top, -top), bottom)
+}
+
+proof fn is_the_ratio(top: Int, bottom: Int, wide_top: Int, wide_bottom: Int) {
+  require is_in_lowest_terms(top, bottom), wide_bottom > 0, top * wide_bottom == wide_top * bottom
+  claim ratio(wide_top, wide_bottom) == of_lowest_terms(top, bottom)
+
+  own_ratio(of_lowest_terms(top, bottom))
+  order_of_ratios(top, bottom, wide_top, wide_bottom)
+}
+
+// Once each top has been canceled with the other's bottom, nothing is left to cancel.
+pub proof fn product_is_reduced(a: Rational, b: Rational, left: Rational, right: Rational) {
+  require left == ratio(a.top, b.bottom), right == ratio(b.top, a.bottom)
+  claim is_in_lowest_terms(left.top * right.top, left.bottom * right.bottom)
+  claim a.times(b).top == left.top * right.top, a.times(b).bottom == left.bottom * right.bottom
+
+  (g, h) = (canceled(a.top, b.bottom), canceled(b.top, a.bottom))
+  (x, y) = unit_weights(a.top, a.bottom)
+  (z, w) = unit_weights(b.top, b.bottom)
+  lowest_by_weights(left.top, right.bottom, x * g, y * h)
+  lowest_by_weights(right.top, left.bottom, z * h, w * g)
+  bottoms_multiply(left.top, left.bottom, right.bottom)
+  bottoms_multiply(right.top, left.bottom, right.bottom)
+  tops_multiply(left.top, right.top, left.bottom * right.bottom)
+  is_the_ratio(left.top * right.top, left.bottom * right.bottom, a.top * b.top, a.bottom * b.bottom)
+}
+
+// A sum over the least common bottom can only be canceled with what the two bottoms share. `own`
+// and `others` are what's left of each bottom.
+pub proof fn sum_is_reduced(
+  a: Rational,
+  b: Rational,
+  shared: Int,
+  own: Int,
+  others: Int,
+  part: Rational,
+) {
+  require shared > 0, own * shared == a.bottom, others * shared == b.bottom
+  require is_in_lowest_terms(own, others), part == ratio(a.top * others + b.top * own, shared)
+  claim a.plus(b).top == part.top, a.plus(b).bottom == part.bottom * own * others
+
+  (x, y) = unit_weights(own, others)
+  lowest_by_weights(others, own, y, x)
+  sum_shares_nothing_with(own, a, b.top, shared, others)
+  sum_shares_nothing_with(others, b, a.top, shared, own)
+  bottoms_multiply(part.top, part.bottom, own)
+  bottoms_multiply(part.top, part.bottom * own, others)
+  is_the_ratio(
+    part.top,
+    part.bottom * own * others,
+    a.top * b.bottom + b.top * a.bottom,
+    a.bottom * b.bottom,
+  )
+}
+
+proof fn sum_shares_nothing_with(own: Int, a: Rational, added: Int, shared: Int, others: Int) {
+  require shared > 0, own * shared == a.bottom, is_in_lowest_terms(others, own)
+
+  spec sum = a.top * others + added * own
+  claim is_in_lowest_terms(ratio(sum, shared).top, own)
+
+  (x, y) = unit_weights(a.top, a.bottom)
+  lowest_by_weights(a.top, own, x, y * shared)
+  tops_multiply(a.top, others, own)
+  (z, w) = unit_weights(a.top * others, own)
+  lowest_by_weights(ratio(sum, shared).top, own, z * canceled(sum, shared), w - z * added)
+}
+
 // The laws of order and arithmetic that the other modules' proofs use.
 
 pub proof fn order_is_total(a: Rational, b: Rational) {
