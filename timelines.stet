@@ -138,8 +138,11 @@ pub fn Piece.repeat(self, count: Int) -> Piece<T> fails BadCount {
   total = i128(count) * @contents.size
   if total > Size.max_items() { fail :too_many_events }
 
-  length = @length()
+  // Asking for all the room first stops a count that can't fit before it has filled the machine.
   var contents = copy @contents
+  contents.reserve_exact(Int(total) - contents.size)
+
+  length = @length()
   for at in @contents.size..Int(total) {
     // Each event is the one a round before it, a length later.
     invariant contents.size == at and is_repetition(contents, @contents, @distance())
