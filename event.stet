@@ -43,7 +43,20 @@ fn Span.scale(self, from: Fraction, to: Fraction, factor: Fraction) -> Span {
 
   start = to.add(@start.sub(from).mul(factor))
   end = to.add(@end.sub(from).mul(factor))
-  Span { start: start.min(end), end: start.max(end) }
+  proof rational.scaling_keeps_or_turns_order(
+    @start.value(),
+    @end.value(),
+    from.value(),
+    to.value(),
+    factor.value(),
+  )
+
+  // The sign gives their order. Comparing them would multiply their terms, which may be long.
+  if factor.is_less_than(Fraction(0)) {
+    Span { start: end, end: start }
+  } else {
+    Span { start, end }
+  }
 }
 
 // A span prints as "1/2..2", or as "1/2" if it's an instant.

@@ -382,6 +382,44 @@ pub proof fn plus_keeps_order(a: Rational, b: Rational, c: Rational) {
   )
 }
 
+proof fn times_keeps_order(a: Rational, b: Rational, factor: Rational) {
+  require not b.is_below(a)
+  claim if factor.is_below(whole(0)) {
+    not a.times(factor).is_below(b.times(factor))
+  } else {
+    not b.times(factor).is_below(a.times(factor))
+  }
+
+  (a_top, a_bottom) = (a.top * factor.top, a.bottom * factor.bottom)
+  (b_top, b_bottom) = (b.top * factor.top, b.bottom * factor.bottom)
+  order_of_ratios(a_top, a_bottom, b_top, b_bottom)
+  order_of_ratios(b_top, b_bottom, a_top, a_bottom)
+}
+
+// Moving `from` to `to` and multiplying distances keeps two times in order, unless the factor is
+// negative, which turns them around.
+pub proof fn scaling_keeps_or_turns_order(
+  a: Rational,
+  b: Rational,
+  from: Rational,
+  to: Rational,
+  factor: Rational,
+) {
+  require not b.is_below(a)
+
+  spec first = to.plus(a.minus(from).times(factor))
+  spec second = to.plus(b.minus(from).times(factor))
+  claim not if factor.is_below(whole(0)) { first.is_below(second) } else { second.is_below(first) }
+
+  plus_keeps_order(b, a, from.negated())
+  times_keeps_order(a.minus(from), b.minus(from), factor)
+  (x, y) = (a.minus(from).times(factor), b.minus(from).times(factor))
+  plus_commutes(to, x)
+  plus_commutes(to, y)
+  plus_keeps_order(x, y, to)
+  plus_keeps_order(y, x, to)
+}
+
 // The school rules hold for ratios that aren't in lowest terms, which turns each law above into one
 // about integers.
 
