@@ -61,6 +61,7 @@ A piece keeps all its events in memory, including each repeat. `song = song.then
 - A trim or a window has each event that shares some time with it, cut to exactly that time, and no others. An event is marked as partial exactly when that shortened it, or it was partial already.
 - `events()` goes by start, and events that start together come in the order that they were put in, however long the list is. A window has its events in the order that `events()` has them. This has one condition, which is given below.
 - Fitting lands the marks on the given times, and is refused exactly when the piece has no length and the two times differ.
+- No call loops forever.
 
 ### Where the proofs stop
 - They cover calls that return, so they don't rule out running out of memory or stack. They assume the claims of std and `big`.

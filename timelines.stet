@@ -7,6 +7,7 @@ pub module
 part laws
 
 must only panic explicitly
+must terminate
 
 import ./event { Window }
 import ./fraction
