@@ -8,6 +8,16 @@ import time
 
 MAX_RESIDENT_BYTES = 300_000_000
 
+# No machine could hold this many events, though a list could number them.
+SOURCE = """\
+import timelines { Fraction, Piece }
+
+fn main() {
+  endless = Piece.single(1, Fraction(1)).repeat(100_000_000_000_000)
+  Console.print("{endless.length()}")
+}
+"""
+
 
 def resident_bytes(process):
     with open(f"/proc/{process.pid}/statm") as sizes:
@@ -15,7 +25,10 @@ def resident_bytes(process):
 
 
 os.makedirs("tmp", exist_ok=True)
-subprocess.run(["stet", "build", "test/programs/endless.stet", "-o", "tmp/endless"], check=True)
+with open("tmp/endless.stet", "w") as source:
+    source.write(SOURCE)
+
+subprocess.run(["stet", "build", "tmp/endless.stet", "-o", "tmp/endless"], check=True)
 program = subprocess.Popen(["tmp/endless"], stderr=subprocess.PIPE, text=True)
 try:
     while program.poll() is None:
