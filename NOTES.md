@@ -6,6 +6,9 @@
 - **What does repeating zero times do?** It would remove events, which only trimming may do, so a count below 1 is refused.
 - **Where is the exit of two layered pieces?** Their entries are lined up, and the exit is the later of the two, so that what follows waits for both.
 - **Does trimming move the marks?** No. Marks are separate from contents, so a trimmed piece takes the same place in an arrangement.
+- **Should a trim's cut be told apart from a window's?** It isn't. A note that was trimmed at a bar line looks, in the window that starts there, just like one that carries on from the bar before. The alternative is for an event to keep its trimmed span too.
+- **Should a trim keep the order that a window has?** It doesn't always: events that it cuts to one start go by when they were put in. The alternative is to settle such ties by `whole().start` first.
+- **Should an instant on the exit be inside a window or a trim that ends there?** It isn't, so reversing a piece and trimming it to its marks drops a hit that was on the entry. Including it would show it in two windows.
 
 ## Rules that must always hold
 1. My times are exact. Nothing is rounded and nothing overflows, however much I stretch and join.
@@ -21,7 +24,7 @@
 - Stretching by a negative factor mirrors a piece about its entry. Fitting mirrors it too, if the target's marks are in the opposite order to its own.
 - A piece that has no length can be fitted between two equal times, and is then moved without being stretched.
 - A window or a trim from a time to the same time is empty, even of instants.
-- An instant on a piece's exit, where reversing puts one that was on the entry, is outside a window or a trim that ends at that exit.
 - A partial event stays partial, even if a stretch by 0 makes its span equal to its whole span. Joining two parts of an event doesn't merge them.
-- Events that a trim cuts to the same start are then listed in the order that they were put in. A window keeps the order that they had before the cut.
+- A window keeps the order that events had before it cut them to the same start.
+- Reversing doesn't turn around the order of events that start together afterward.
 - Two pieces are equal if they have the same marks, and the same events put in in the same order.

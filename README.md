@@ -45,7 +45,7 @@ Each call that arranges a piece returns a new one.
 | `events()` | Lists the events by start. Those that start together come in the order that they were put in. |
 | `window(from, to)` | Lists what's between those times, in the same order. |
 
-An event has a `value` and a `span`, with a `start` and an `end`. If a window or a trim has cut it, `is_partial()` is true, and `whole()` is the span that it would have had. A window or a trim includes `from` and leaves out `to`, so windows that follow each other show nothing twice. An event, a window or a trim that ends before it starts fails with `BackwardSpan`.
+An event has a `value` and a `span`, with a `start` and an `end`. If a window or a trim has cut it, `is_partial()` is true, and `whole()` is the span that it would have had. A window or a trim includes `from` and leaves out `to`, so windows that follow each other show nothing twice. A trim and a window mark a cut in the same way, so a player that only starts an event where `span.start == whole().start` skips one whose beginning was trimmed away. An event, a window or a trim that ends before it starts fails with `BackwardSpan`.
 
 Times are made with `Fraction(3, 4)` or `Fraction(2)`, in any unit that you like, and can grow to any size. They have `==`, `is_less_than`, `min`, `max`, `add`, `sub`, `neg`, `mul`, `div`, `numerator`, `denominator` and `to_float`.
 

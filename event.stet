@@ -129,7 +129,8 @@ pub fn Event.instant(take value: T, time: Fraction) -> Event<T> {
 pub fn Event.is_partial(self) -> Bool { @uncut is not none }
 
 // The span that the event would have if nothing had cut it. A player can compare it with `span` to
-// tell a note that begins from one that carries on, or to see how far a movement has got.
+// see how far a movement has got, or whether a note's beginning is missing. That doesn't say
+// whether an earlier window had the beginning, since a trim may have removed it.
 pub fn Event.whole(self) -> Span {
   claim if not @is_partial() { result == @span }
 

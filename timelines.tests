@@ -191,6 +191,13 @@ test "joining the two parts of an event doesn't merge them" {
   expect shown(first.then(second)) == "[0 to 1] note 0..1/4 of 0..1, note 1/4..1 of 0..1"
 }
 
+test "an event that was trimmed at a window's start looks like one that carries on into it" {
+  note = Piece<Text>.single("note", Fraction(1))
+  (from, to) = (quarters(2), quarters(3))
+  expect listed(note.trim(from).window(from, to)) == "note 1/2..3/4 of 0..1"
+  expect note.trim(from).window(from, to) == note.window(from, to)
+}
+
 test "a trim lists events that it cuts to one start as they were put in" {
   piece = piece_of(0, 4, [("late", 1, 4), ("early", 0, 4)])
   expect piece.trim(from: quarters(2)).events().map(each => each.value) == ["late", "early"]
