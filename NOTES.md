@@ -4,6 +4,7 @@
 - **Which are the "two marks of another"?** A piece has just two, so they're taken to be its entry and its exit. A piece can also be fitted between any two times.
 - **May the exit come before the entry?** The spec doesn't forbid it, so it may. Such a piece has a negative length, and joining it steps back in time.
 - **What does repeating zero times do?** It would remove events, which only trimming may do, so a count below 1 is refused.
+- **Should a repeat that's too large for memory be refused?** The spec gives no limit, so it stops the program as out of memory. The alternative is a limit on events that the caller can raise.
 - **Where is the exit of two layered pieces?** Their entries are lined up, and the exit is the later of the two, so that what follows waits for both.
 - **Does trimming move the marks?** No. Marks are separate from contents, so a trimmed piece takes the same place in an arrangement.
 - **Should a trim's cut be told apart from a window's?** It isn't. A note that was trimmed at a bar line looks, in the window that starts there, just like one that carries on from the bar before. The alternative is for an event to keep its trimmed span too.

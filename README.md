@@ -37,7 +37,7 @@ Each call that arranges a piece returns a new one.
 | `with_marks(entry, exit)` | Sets the marks, and leaves the events where they are. |
 | `then(next)` | Moves `next` so that its entry is on this piece's exit, and joins them. |
 | `layer(other)` | Moves `other` so that the entries meet. The exit is the later of the two. |
-| `repeat(count)` | Joins `count` copies. It fails with `BadCount` below 1, or if no list could hold them. |
+| `repeat(count)` | Joins `count` copies. It fails with `BadCount` below 1, or past 2^48 events. Memory runs out well before that (see Cost). |
 | `stretch(factor)` | Multiplies every distance from the entry. |
 | `reverse()` | Plays the piece backward between the same marks. |
 | `fit(entry, exit)`, `fit_to(other)` | Move and stretch the piece so that its marks land on two times, or on the marks of `other`. They fail with `NoLength` if that would stretch a piece that has no length. |
@@ -50,7 +50,11 @@ An event has a `value` and a `span`, with a `start` and an `end`. If a window or
 Times are made with `Fraction(3, 4)` or `Fraction(2)`, in any unit that you like, and can grow to any size. They have `==`, `is_less_than`, `min`, `max`, `add`, `sub`, `neg`, `mul`, `div`, `numerator`, `denominator` and `to_float`.
 
 ## Cost
-A piece keeps all its events in memory, including each repeat. `song = song.then(bar)` only takes time for the bar's events, while a window looks at every event of the piece. With a million events, a window takes about 20 ms, and the other calls 0.1 to 0.3 s. Times whose terms outgrow 64 bits are slower: with denominators of a thousand digits, reversing takes about a millisecond for each event.
+A piece keeps all its events in memory, including each repeat, at about 100 bytes each. A repeat whose list the system has no room for stops the program at once, as out of memory, so limit a count that comes from outside.
+
+`song = song.then(bar)` only takes time for the bar's events, while a window looks at every event of the piece. With a million events, a window takes up to 40 ms, and the other calls 0.1 to 0.4 s. They take up to 1.5 s with times as fine as nanoseconds, whose products outgrow 64 bits.
+
+A tempo that changes on every note makes times with thousands of digits. Combining such a time with a short one takes time in proportion to its digits, and with another long one, to their square. So 4,000 notes that speed up evenly take 30 ms to join, but 1 to 2 s to reverse or fit. If each note is 99/100 of the last, joining 2,000 takes 1.5 s. Those slow cases take about seven times as long for twice the notes.
 
 ## What's proved
 - Arithmetic on times, and comparing them, are exact.
@@ -64,13 +68,13 @@ A piece keeps all its events in memory, including each repeat. `song = song.then
 - No call loops forever.
 
 ### Where the proofs stop
-- They cover calls that return, so they don't rule out running out of memory or stack. They assume the claims of std and `big`.
+- They don't rule out running out of memory or stack, and the claims about results only cover calls that return. They assume the claims of std and `big`.
 - The order is proved on the condition that comparing any two of the piece's starts would return. That's proved too if their numerators and denominators are less than 2^63 away from 0. With larger terms, it's proved that a comparison can only fail to return by running out of stack or memory.
 - They're checked for events that hold an Int, and the code never looks at an event's value.
 
 ### What's only tested or checked
 - `to_float`, printing, and the details that a refusal carries are only tested.
-- The times under Cost were measured by hand. A script takes a million events through each operation, but would only notice a very large slowdown.
-- `Fraction(n, 0)` is checked at run time, and panics.
+- The times under Cost were measured by hand. A script takes a million events through each operation, but would only notice a very large slowdown. Others check that combining a long time with a short one stays cheap, and that a repeat that can't fit stops at once.
+- `Fraction(n, 0)` is checked at run time, and panics. For a denominator that comes from outside, use `Fraction(n).div(Fraction(d))`, which returns none for 0.
 
 The tests also compare generated arrangements with a plain model, and check the order of long lists and of times with large terms.

@@ -11,7 +11,7 @@ pub type Fraction { form: Form }
 
 Fraction is Equal
 
-// Nearly all times are small, and arithmetic on those allocates nothing.
+// Nearly all times are small. Arithmetic on those only allocates if a product outgrows a Word.
 type Form = small(Word, PositiveWord) | large(Frozen<Terms>)
 data Terms { numerator: Integer, denominator: Integer }
 

@@ -126,6 +126,7 @@ pub fn Piece.layer(take self, other: Piece<T>) -> Piece<T> {
 }
 
 // Joins `count` copies of the piece. A count below 1 is refused, since it would remove events.
+// Every copy is kept in memory, and the program stops if there's no room for them.
 pub fn Piece.repeat(self, count: Int) -> Piece<T> fails BadCount {
   claim fails == (count < 1 or count * @contents.size > Size.max_items())
   claim if succeeds {
