@@ -151,7 +151,6 @@ pub proof fn dividing_by_gcd_reduces(top: Int, bottom: Int) {
   gcd_divides(size, bottom)
   (a, b) = (size / common, bottom / common)
   (x, y) = gcd_weights(size, bottom)
-  scaling_keeps_order(x * a + y * b, 1, common)
 
   // So anything that divides both a and b divides 1.
   prove x * a + y * b == 1
@@ -197,7 +196,6 @@ proof fn lowest_by_weights(top: Int, bottom: Int, x: Int, y: Int) {
   (p, q) = cofactors(size, bottom)
   weight = if top < 0 { -x } else { x }
   prove (weight * p + y * q) * gcd(size, bottom) == 1
-  scaling_keeps_order(0, weight * p + y * q, gcd(size, bottom))
 }
 
 proof fn bottoms_multiply(top: Int, first: Int, second: Int) {
@@ -236,7 +234,6 @@ proof fn is_the_ratio(top: Int, bottom: Int, wide_top: Int, wide_bottom: Int) {
   require is_in_lowest_terms(top, bottom), wide_bottom > 0, top * wide_bottom == wide_top * bottom
   claim ratio(wide_top, wide_bottom) == of_lowest_terms(top, bottom)
 
-  own_ratio(of_lowest_terms(top, bottom))
   order_of_ratios(top, bottom, wide_top, wide_bottom)
 }
 
@@ -251,6 +248,8 @@ pub proof fn product_is_reduced(a: Rational, b: Rational, left: Rational, right:
   (z, w) = unit_weights(b.top, b.bottom)
   lowest_by_weights(left.top, right.bottom, x * g, y * h)
   lowest_by_weights(right.top, left.bottom, z * h, w * g)
+
+  // So neither top shares a factor with either bottom.
   bottoms_multiply(left.top, left.bottom, right.bottom)
   bottoms_multiply(right.top, left.bottom, right.bottom)
   tops_multiply(left.top, right.top, left.bottom * right.bottom)
@@ -271,10 +270,10 @@ pub proof fn sum_is_reduced(
   require is_in_lowest_terms(own, others), part == ratio(a.top * others + b.top * own, shared)
   claim a.plus(b).top == part.top, a.plus(b).bottom == part.bottom * own * others
 
-  (x, y) = unit_weights(own, others)
-  lowest_by_weights(others, own, y, x)
   sum_shares_nothing_with(own, a, b.top, shared, others)
   sum_shares_nothing_with(others, b, a.top, shared, own)
+
+  // So the top shares no factor with any of the bottom's three parts.
   bottoms_multiply(part.top, part.bottom, own)
   bottoms_multiply(part.top, part.bottom * own, others)
   is_the_ratio(
@@ -330,11 +329,7 @@ pub proof fn plus_then_minus(a: Rational, b: Rational, c: Rational) {
   plus_associates(a, c.negated(), b)
 }
 
-pub proof fn plus_zero(a: Rational) {
-  claim a.plus(whole(0)) == a, a.minus(a) == whole(0)
-
-  own_ratio(a)
-}
+pub proof fn plus_zero(a: Rational) { claim a.plus(whole(0)) == a, a.minus(a) == whole(0) }
 
 pub proof fn minus_undoes_plus(a: Rational, b: Rational) {
   claim a.plus(b).minus(a) == b, a.plus(b.minus(a)) == b
@@ -411,11 +406,10 @@ pub proof fn scaling_keeps_or_turns_order(
   spec second = to.plus(b.minus(from).times(factor))
   claim not if factor.is_below(whole(0)) { first.is_below(second) } else { second.is_below(first) }
 
-  plus_keeps_order(b, a, from.negated())
   times_keeps_order(a.minus(from), b.minus(from), factor)
   (x, y) = (a.minus(from).times(factor), b.minus(from).times(factor))
-  plus_commutes(to, x)
-  plus_commutes(to, y)
+
+  // Adding `to` then changes neither order.
   plus_keeps_order(x, y, to)
   plus_keeps_order(y, x, to)
 }
