@@ -103,10 +103,15 @@ fn Window.clip(self, span: Span) -> Span {
 
 // `uncut` is the span that a partial event would have if it had never been cut. It's none for any
 // other event. Comparing spans wouldn't do instead, since stretching by 0 makes them equal.
+//
+// `in_piece` is the span that an event had before a window cut it. It's none for any other event,
+// and so for all that a piece holds. It's boxed so that those stay small. A Frozen wouldn't do,
+// since a user's constant can't hold one.
 pub type Event<T: Owned + Copy> {
   pub readonly value: T,
   pub readonly span: Span,
   uncut: Span? = none,
+  in_piece: Box<Span>? = none,
 }
 
 Event is Equal
@@ -128,14 +133,22 @@ pub fn Event.instant(take value: T, time: Fraction) -> Event<T> {
 // Whether a window or a trim has cut off some of the event.
 pub fn Event.is_partial(self) -> Bool { @uncut is not none }
 
+// Where the event starts and ends in the piece that it was read from: after any trims, and before a
+// window cut it. A player starts a note where this and `span` start together, and stops it where
+// they end together.
+pub fn Event.span_in_piece(self) -> Span { @in_piece?.value else @span }
+
 // The span that the event would have if nothing had cut it. A player can compare it with `span` to
-// see how far a movement has got, or whether a note's beginning is missing. That doesn't say
-// whether an earlier window had the beginning, since a trim may have removed it.
+// see how far a movement has got. To see when to start or stop a note, use `span_in_piece`, since a
+// trim may have removed either end of this.
 pub fn Event.whole(self) -> Span {
   claim if not @is_partial() { result == @span }
 
   @uncut else @span
 }
+
+// Makes a window's cut count as a trim's, for an event that's going into a new piece.
+internal fn Event.forget_piece(edit self) { @in_piece = none }
 
 // Returns the same event, `offset` later.
 internal fn Event.shift(self, offset: Fraction) -> Event<T> {
@@ -156,7 +169,7 @@ internal fn Event.scale(self, from: Fraction, to: Fraction, factor: Fraction) ->
   }
 }
 
-// Returns the part of the event that's inside the window.
+// Returns the part of the event that's inside the window, as a trim leaves it.
 internal fn Window.cut<T: Owned + Copy>(self, event: Event<T>) -> Event<T> {
   proved require @shares_time_with(event.span)
   claim result.is_cut(event, self)
@@ -164,6 +177,15 @@ internal fn Window.cut<T: Owned + Copy>(self, event: Event<T>) -> Event<T> {
   span = @clip(event.span)
   uncut = if span == event.span { event.uncut } else { some(event.whole()) }
   Event { value: event.value, span, uncut }
+}
+
+// Returns the same part as `cut`, but it remembers the span that the event has in its piece.
+internal fn Window.show<T: Owned + Copy>(self, event: Event<T>) -> Event<T> {
+  proved require @shares_time_with(event.span)
+
+  var part = @cut(event)
+  if part.span != event.span { part.in_piece = Box.of(event.span) }
+  part
 }
 
 // The claims above are written in terms of these definitions, which are never compiled.

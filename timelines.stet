@@ -53,10 +53,12 @@ NoLength is Shown {
   }
 }
 
-// The events may be in any order, and anywhere in relation to the marks.
+// The events may be in any order, and anywhere in relation to the marks. One that a window has cut
+// is held as if it had been trimmed.
 pub fn Piece.new(entry: Fraction, exit: Fraction, take events: List<Event<T>>) -> Piece<T> {
   claim result.entry == entry, result.exit == exit, identical(result.contents, old events)
 
+  for edit each in events { each.forget_piece() }
   Piece { entry, exit, contents: events }
 }
 
@@ -239,6 +241,7 @@ pub fn Piece.events(self) -> List<Event<T>> {
 
 // Returns the part of `events()` from `from` up to `to`, in the same order, cut as `trim` would cut
 // it. `to` isn't included, so windows that follow each other show nothing twice and miss nothing.
+// Each event's `span_in_piece()` is the span that it has in `events()`.
 pub fn Piece.window(self, from: Fraction, to: Fraction) -> List<Event<T>> fails BackwardSpan {
   claim fails == to.value().is_below(from.value())
   claim if succeeds {
@@ -251,7 +254,7 @@ pub fn Piece.window(self, from: Fraction, to: Fraction) -> List<Event<T>> fails 
 
   window = Window(from, to)
   shown = in_order(@meeting(window))
-  cut(shown, window)
+  shown.map(each => window.show(each))
 }
 
 fn Piece.meeting(self, window: Window) -> List<Event<T>> {

@@ -191,11 +191,83 @@ test "joining the two parts of an event doesn't merge them" {
   expect shown(first.then(second)) == "[0 to 1] note 0..1/4 of 0..1, note 1/4..1 of 0..1"
 }
 
-test "an event that was trimmed at a window's start looks like one that carries on into it" {
+test "an event that was trimmed at a window's start differs from one that carries on into it" {
   note = Piece<Text>.single("note", Fraction(1))
   (from, to) = (quarters(2), quarters(3))
   expect listed(note.trim(from).window(from, to)) == "note 1/2..3/4 of 0..1"
-  expect note.trim(from).window(from, to) == note.window(from, to)
+  expect note.trim(from).window(from, to) != note.window(from, to)
+}
+
+// A piece with one event that lasts from its entry to its exit, which are whole numbers.
+fn held(name: Str, entry: Int, exit: Int) -> Piece<Text> {
+  piece_of(4 * entry, 4 * exit, [(name, 4 * entry, 4 * exit)])
+}
+
+// Gives each event's value, span, span in the piece and whole span.
+fn spans(events: [Event<Text>]) -> Text {
+  events
+    .map(each => {
+      note = if each.is_partial() { ", partial" } else { "" }
+      "{each.value}, {each.span}, {each.span_in_piece()}, {each.whole()}{note}"
+    })
+    .join("; ")
+}
+
+test "a new event's span in the piece is its span" {
+  expect spans([Event<Text>("note", Fraction(1), Fraction(2))]) == "note, 1..2, 1..2, 1..2"
+  expect spans([Event<Text>.instant("hit", Fraction(2))]) == "hit, 2, 2, 2"
+}
+
+test "a pad in a trimmed and looped bar starts again at the bar line, and a held one doesn't" {
+  (four, seven, eight, nine) = (Fraction(4), Fraction(7), Fraction(8), Fraction(9))
+  looped = held("pad", 0, 8).trim(four, eight).with_marks(four, eight).repeat(2)
+  expect spans(looped.window(seven, eight)) == "pad, 7..8, 4..8, 0..8, partial"
+  expect spans(looped.window(eight, nine)) == "pad, 8..9, 8..12, 4..12, partial"
+
+  ringing = held("pad", 4, 12).window(eight, nine)
+  expect spans(ringing) == "pad, 8..9, 4..12, 4..12, partial"
+  expect ringing[0] != looped.window(eight, nine)[0]
+}
+
+test "each window of a trimmed note gives the span that the list does" {
+  piece = held("note", 0, 4).trim(Fraction(1), Fraction(3))
+  expect spans(piece.events()) == "note, 1..3, 1..3, 0..4, partial"
+  expect spans(piece.window(Fraction(0), Fraction(2))) == "note, 1..2, 1..3, 0..4, partial"
+  expect spans(piece.window(Fraction(2), Fraction(3))) == "note, 2..3, 1..3, 0..4, partial"
+  expect piece.window(Fraction(3), Fraction(4)).is_empty()
+  expect piece.window(Fraction(1), Fraction(3)) == piece.events()
+}
+
+test "the span in the piece follows a reversal and a stretch" {
+  piece = held("note", 0, 4).trim(from: Fraction(1)).reverse().stretch(Fraction(1, 3))
+  expect spans(piece.window(Fraction(1, 2), Fraction(2))) == "note, 1/2..1, 0..1, 0..4/3, partial"
+}
+
+test "an event that nothing has cut has three equal spans" {
+  piece = piece_of(0, 16, [("hit", 8, 8), ("note", 8, 12)])
+  expect piece.window(Fraction(0), Fraction(2)).is_empty()
+  expect spans(piece.window(Fraction(2), Fraction(4))) == "hit, 2, 2, 2; note, 2..3, 2..3, 2..3"
+}
+
+test "a piece that's made from a window's events holds them as if they had been trimmed" {
+  note = held("note", 0, 4)
+  piece = Piece(Fraction(0), Fraction(4), note.window(Fraction(1), Fraction(3)))
+  expect piece == note.trim(Fraction(1), Fraction(3))
+  expect spans(piece.events()) == "note, 1..3, 1..3, 0..4, partial"
+  expect spans(piece.window(Fraction(2), Fraction(5))) == "note, 2..3, 1..3, 0..4, partial"
+}
+
+test "making a piece from a window's events leaves those events alone, and keeps their order" {
+  window = piece_of(0, 4, [("late", 1, 4), ("early", 0, 4)]).window(quarters(2), quarters(4))
+  piece = Piece(Fraction(0), Fraction(1), window)
+  expect piece.events().map(each => each.value) == ["early", "late"]
+  expect window.map(each => each.span_in_piece().start) == [quarters(0), quarters(1)]
+}
+
+const first_beat = held("note", 0, 4).window(Fraction(0), Fraction(1)) catch _ { [] }
+
+test "a constant can hold events that a window has cut" {
+  expect spans(first_beat) == "note, 0..1, 0..4, 0..4, partial"
 }
 
 test "a trim lists events that it cuts to one start as they were put in" {

@@ -22,6 +22,7 @@ fn confirm_order() {
 
   shown = crowd.window(Fraction(1, 2), Fraction(900))
   confirm(shown.size == 900_000 and is_in_order(shown), "a window is in the list's order")
+  confirm(shown.all(each => each.span_in_piece() == each.whole()), "a window's cut isn't a trim")
 }
 
 fn is_in_order(events: [Event<Int>]) -> Bool {
@@ -51,5 +52,8 @@ fn main() {
   (from, to) = (Fraction(1000), Fraction(1001))
   window = song.window(from, to)
   confirm(window.map(each => each.is_partial()) == [true, true, false], "two notes are cut")
-  confirm(song.trim(from, to).events() == window, "a trim keeps what the window shows")
+  confirm(
+    song.trim(from, to) == Piece(song.entry, song.exit, window),
+    "a trim keeps what the window shows",
+  )
 }
