@@ -2,7 +2,7 @@
 // ticks, and makes its ticks finer whenever a step would need a fraction of one.
 
 import big { Integer }
-import timelines { Event, Fraction, Piece }
+import timelines { Event, Fraction, Piece, Span }
 
 // `whole` is the start and end that a partial note had before it was cut.
 data Note { name: Int, start: Integer, end: Integer, whole: (Integer, Integer)? = none }
@@ -33,6 +33,7 @@ type Step =
   | trim(Thirds, Length)
   | trim_from(Thirds)
   | trim_to(Thirds)
+  | remake_from_window(Thirds, Length)
 
 type Steps = List<Step> where it.size <= 6
 
@@ -144,6 +145,11 @@ fn Model.trimmed(self, first: Int?, last: Int?) -> Model {
   Model { ..self, notes }
 }
 
+// The notes that a trim would keep some of, as they are before it.
+fn Model.meeting(self, first: Int, last: Int) -> List<Note> {
+  @notes.filter(note => not Model { ..self, notes: [note] }.trimmed(first, last).notes.is_empty())
+}
+
 fn Model.ordered(self) -> Model {
   var notes = List<Note>()
   for note in @notes {
@@ -157,12 +163,15 @@ fn Model.is_at(self, tick: Integer, time: Fraction) -> Bool {
   tick.mul(time.denominator()) == time.numerator().mul(@ticks_per_unit)
 }
 
-fn Model.lists(self, events: [Event<Int>]) -> Bool {
+// `in_piece` has each of the notes as it is in the event list.
+fn Model.lists(self, events: [Event<Int>], in_piece: [Note]) -> Bool {
   events.size == @notes.size and every at, note in @notes {
     events[at].value == note.name
       and events[at].is_partial() == (note.whole is not none)
       and @is_at(note.start, events[at].span.start)
       and @is_at(note.end, events[at].span.end)
+      and @is_at(in_piece[at].start, events[at].span_in_piece().start)
+      and @is_at(in_piece[at].end, events[at].span_in_piece().end)
       and @is_at(note.uncut().0, events[at].whole().start)
       and @is_at(note.uncut().1, events[at].whole().end)
   }
@@ -246,6 +255,10 @@ fn take_step(step: Step, name: Int, edit piece: Piece<Int>, edit model: Model) {
       piece = piece.trim(to: thirds(to))
       model = model.trimmed(none, to)
     }
+    :remake_from_window(from, length) => {
+      piece = Piece(piece.entry, piece.exit, piece.window(thirds(from), thirds(from + length)))
+      model = model.ordered().trimmed(from, from + length)
+    }
   }
 }
 
@@ -259,10 +272,11 @@ test "any arrangement, and any window of it, agree with the model" (
   for at, step in steps {
     take_step(step, 10 * (at + 1), edit piece, edit model)
     expect model.is_at(model.entry, piece.entry) and model.is_at(model.exit, piece.exit)
-    expect model.ordered().lists(piece.events())
-    expect model.ordered()
-      .trimmed(from, from + length)
-      .lists(piece.window(thirds(from), thirds(from + length)))
+
+    (listed, to) = (model.ordered(), from + length)
+    expect listed.lists(piece.events(), listed.notes)
+    expect listed.trimmed(from, to)
+      .lists(piece.window(thirds(from), thirds(to)), listed.meeting(from, to))
   }
 }
 
@@ -297,4 +311,63 @@ test "a player that reads window after window starts each event once, and plays 
     for part in own { played = played.add(part.span.length()) }
     expect played == each.span.length()
   }
+}
+
+fn is_within(inner: Span, outer: Span) -> Bool {
+  not inner.start.is_less_than(outer.start) and not outer.end.is_less_than(inner.end)
+}
+
+// Reads all of a piece. Edges that are equal make an empty window.
+fn read_through(piece: Piece<Int>, inner_edges: [Fraction]) -> List<Event<Int>> {
+  var edges = copy inner_edges
+  edges.sort_with((a, b) => a.is_less_than(b))
+
+  var first = edges.first() else Fraction(0), last = edges.last() else Fraction(0)
+  for each in piece.events() {
+    first = first.min(each.span.start)
+    last = last.max(each.span.end)
+  }
+
+  // The last window has to go past the end, since an instant may be there.
+  edges.insert(0, first)
+  edges.push(last.add(Fraction(1)))
+
+  var parts = List<Event<Int>>()
+  for at in 1..edges.size { parts.append(piece.window(edges[at - 1], edges[at])) }
+  parts
+}
+
+test "wherever the windows' edges are, each event of any arrangement starts once and ends once" (
+  first: Sketch,
+  steps: Steps,
+  edges: List<Thirds>,
+  has_edges_on_events: Bool,
+) {
+  var piece = first.piece(0), model = first.model(0, Integer.from_int(3))
+  for at, step in steps { take_step(step, 10 * (at + 1), edit piece, edit model) }
+
+  listed = piece.events()
+  var times = edges.map(edge => thirds(edge))
+  if has_edges_on_events {
+    for each in listed.first_items(4) { times.extend([each.span.start, each.span.end]) }
+  }
+
+  parts = read_through(piece, times)
+  for part in parts {
+    expect is_within(part.span, part.span_in_piece())
+    expect is_within(part.span_in_piece(), part.whole())
+  }
+
+  starts = parts.filter(part => part.span.start == part.span_in_piece().start)
+  expect starts.map(part => (part.value, part.span_in_piece()))
+    == listed.map(each => (each.value, each.span))
+
+  // Ends come in another order than the list's, so they're counted.
+  var ends = Map<(Int, Fraction), Int>(), listed_ends = Map<(Int, Fraction), Int>()
+  for part in parts {
+    if part.span.end == part.span_in_piece().end { ends.increment((part.value, part.span.end)) }
+  }
+
+  for each in listed { listed_ends.increment((each.value, each.span.end)) }
+  expect ends == listed_ends
 }
