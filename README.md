@@ -45,9 +45,56 @@ Each call that arranges a piece returns a new one.
 | `events()` | Lists the events by start. Those that start together come in the order that they were put in. |
 | `window(from, to)` | Lists what's between those times, in the same order. |
 
-An event has a `value` and a `span`, with a `start` and an `end`. If a window or a trim has cut it, `is_partial()` is true, and `whole()` is the span that it would have had. A window or a trim includes `from` and leaves out `to`, so windows that follow each other show nothing twice. A trim and a window mark a cut in the same way, so a player that only starts an event where `span.start == whole().start` skips one whose beginning was trimmed away. An event, a window or a trim that ends before it starts fails with `BackwardSpan`.
+An event has a `value` and a `span`, with a `start` and an `end`. If a window or a trim has cut it, `is_partial()` is true, and `whole()` is the span that it would have had. A window or a trim includes `from` and leaves out `to`, so windows that follow each other show nothing twice. An event, a window or a trim that ends before it starts fails with `BackwardSpan`.
+
+`span_in_piece()` is where an event starts and ends in the piece that it was read from: after any trims, and before a window cut it. So it's the span that the event has in `events()`. Events that differ in it aren't equal. A new piece that's made from a window's events holds them as if they had been trimmed, in the order that they're given.
 
 Times are made with `Fraction(3, 4)` or `Fraction(2)`, in any unit that you like, and can grow to any size. They have `==`, `is_less_than`, `min`, `max`, `add`, `sub`, `neg`, `mul`, `div`, `numerator`, `denominator` and `to_float`.
+
+## Playing one window at a time
+Start a note where its span and its span in the piece start together, and stop it where they end together.
+
+```stet
+import local/timelines { Event, Fraction, Piece }
+
+fn play(window: [Event<Text>]) {
+  for event in window {
+    note = event.span_in_piece()
+    if event.span.start == note.start { Console.print("  start {event.value} at {note.start}") }
+    if event.span.end == note.end { Console.print("  stop {event.value} at {note.end}") }
+  }
+}
+
+fn main() {
+  // Two bars of four beats. The pad holds through both, and the bell rings on after them.
+  phrase = Piece(Fraction(0), Fraction(8), [
+    Event<Text>("pad", Fraction(0), Fraction(8)),
+    Event<Text>("bell", Fraction(5), Fraction(10)),
+  ])
+
+  // Loop the second bar, and read it three beats at a time.
+  (from, to) = (Fraction(4), Fraction(8))
+  song = phrase.trim(from, to).with_marks(from, to).repeat(2)
+  for beat in 4..=12 by 3 {
+    Console.print("window {beat}..{beat + 3}")
+    play(song.window(Fraction(beat), Fraction(beat + 3)))
+  }
+}
+```
+```
+window 4..7
+  start pad at 4
+  start bell at 5
+window 7..10
+  stop pad at 8
+  stop bell at 8
+  start pad at 8
+  start bell at 9
+window 10..13
+  stop pad at 12
+  stop bell at 12
+```
+A window goes event by event, so a stop may be listed before another event's earlier start. Schedule each for its time. To play all of a piece, begin no later than its first event, which may be before the entry, and read past the end of its last, since a window leaves out an instant at its very end.
 
 ## Cost
 A piece keeps all its events in memory, including each repeat, at about 100 bytes each. A repeat whose list the system has no room for stops the program at once, as out of memory, so limit a count that comes from outside.
