@@ -113,6 +113,7 @@ pub type Event<T: Owned + Copy> {
   uncut: Span? = none,
   in_piece: Box<Span>? = none,
 }
+  claim if @in_piece is some(longer) { longer.value != @span }
 
 Event is Equal
 
@@ -148,7 +149,11 @@ pub fn Event.whole(self) -> Span {
 }
 
 // Makes a window's cut count as a trim's, for an event that's going into a new piece.
-internal fn Event.forget_piece(edit self) { @in_piece = none }
+internal fn Event.forget_piece(edit self) {
+  claim @is_held(old self)
+
+  @in_piece = none
+}
 
 // Returns the same event, `offset` later.
 internal fn Event.shift(self, offset: Fraction) -> Event<T> {
@@ -172,7 +177,7 @@ internal fn Event.scale(self, from: Fraction, to: Fraction, factor: Fraction) ->
 // Returns the part of the event that's inside the window, as a trim leaves it.
 internal fn Window.cut<T: Owned + Copy>(self, event: Event<T>) -> Event<T> {
   proved require @shares_time_with(event.span)
-  claim result.is_cut(event, self)
+  claim result.is_cut(event, self), result.is_as_listed()
 
   span = @clip(event.span)
   uncut = if span == event.span { event.uncut } else { some(event.whole()) }
@@ -182,6 +187,7 @@ internal fn Window.cut<T: Owned + Copy>(self, event: Event<T>) -> Event<T> {
 // Returns the same part as `cut`, but it remembers the span that the event has in its piece.
 internal fn Window.show<T: Owned + Copy>(self, event: Event<T>) -> Event<T> {
   proved require @shares_time_with(event.span)
+  claim result.is_shown(event, self)
 
   var part = @cut(event)
   if part.span != event.span { part.in_piece = Box.of(event.span) }
@@ -191,7 +197,23 @@ internal fn Window.show<T: Owned + Copy>(self, event: Event<T>) -> Event<T> {
 // The claims above are written in terms of these definitions, which are never compiled.
 
 pub spec fn Event.is_new(self, value: T, start: Fraction, end: Fraction) -> Bool {
-  identical(@value, value) and @span.start == start and @span.end == end and not @is_partial()
+  identical(@value, value)
+    and @span.start == start
+    and @span.end == end
+    and not @is_partial()
+    and @is_as_listed()
+}
+
+// Whether no window has cut the event since it was in a piece.
+internal spec fn Event.is_as_listed(self) -> Bool { @span_in_piece() == @span }
+
+// Whether this is `original`, with any cut that a window made turned into a trim's.
+internal spec fn Event.is_held(self, original: Event<T>) -> Bool {
+  identical(@value, original.value)
+    and @is_partial() == original.is_partial()
+    and @span == original.span
+    and @whole() == original.whole()
+    and @is_as_listed()
 }
 
 internal spec fn Event.is_shifted(self, original: Event<T>, offset: Rational) -> Bool {
@@ -199,6 +221,7 @@ internal spec fn Event.is_shifted(self, original: Event<T>, offset: Rational) ->
     and @is_partial() == original.is_partial()
     and @span.is_shifted(original.span, offset)
     and @whole().is_shifted(original.whole(), offset)
+    and @is_as_listed()
 }
 
 spec fn Span.is_shifted(self, original: Span, offset: Rational) -> Bool {
@@ -217,6 +240,7 @@ internal spec fn Event.is_scaled(
     and @is_partial() == original.is_partial()
     and @span.is_scaled(original.span, from, to, factor)
     and @whole().is_scaled(original.whole(), from, to, factor)
+    and @is_as_listed()
 }
 
 spec fn Span.is_scaled(
@@ -236,6 +260,10 @@ internal spec fn Event.is_cut(self, original: Event<T>, window: Window) -> Bool 
     and @span.is_clipped(original.span, window)
     and @is_partial() == (original.is_partial() or @span != original.span)
     and @whole() == original.whole()
+}
+
+internal spec fn Event.is_shown(self, original: Event<T>, window: Window) -> Bool {
+  @is_cut(original, window) and @span_in_piece() == original.span
 }
 
 // Whether this span has exactly the times that are in both `original` and the window.

@@ -51,10 +51,11 @@ pub proof fn ties_are_never_swapped(piece: Piece<Int>, time: Fraction) {
 }
 
 // A window is the event list, less what shares no time with it, and with the rest cut to fit.
+// Each part's span in the piece is the span that its event has in the list.
 pub proof fn window_is_part_of_the_list(piece: Piece<Int>, from: Fraction, to: Fraction) {
   spec window = event.window_of(from, to)
   claim if can_compare(piece.contents) and piece.window(from, to) returns parts {
-    is_cut(parts, piece.events().filter(each => window.shares_time_with(each.span)), window)
+    is_shown(parts, piece.events().filter(each => window.shares_time_with(each.span)), window)
   }
 
   if can_compare(piece.contents) {

@@ -29,6 +29,7 @@ pub type Piece<T: Owned + Copy> {
   pub readonly exit: Fraction,
   contents: List<Event<T>>,
 }
+  claim every each in @contents { each.is_as_listed() }
 
 Piece is Equal
 
@@ -56,7 +57,11 @@ NoLength is Shown {
 // The events may be in any order, and anywhere in relation to the marks. One that a window has cut
 // is held as if it had been trimmed.
 pub fn Piece.new(entry: Fraction, exit: Fraction, take events: List<Event<T>>) -> Piece<T> {
-  claim result.entry == entry, result.exit == exit, identical(result.contents, old events)
+  claim result.entry == entry, result.exit == exit, result.contents.size == (old events).size
+  claim every at, each in result.contents { each.is_held((old events)[at]) }
+  claim if every each in old events { each.is_as_listed() } {
+    identical(result.contents, old events)
+  }
 
   for edit each in events { each.forget_piece() }
   Piece { entry, exit, contents: events }
@@ -234,6 +239,7 @@ pub fn Piece.trim(self, from: Fraction? = none, to: Fraction? = none) -> Piece<T
 // were put in.
 pub fn Piece.events(self) -> List<Event<T>> {
   claim is_permutation(result, @contents)
+  claim every each in result { each.span_in_piece() == each.span }
   claim if can_compare(@contents) { is_listing(result, @contents) }
 
   in_order(@contents)
@@ -245,16 +251,16 @@ pub fn Piece.events(self) -> List<Event<T>> {
 pub fn Piece.window(self, from: Fraction, to: Fraction) -> List<Event<T>> fails BackwardSpan {
   claim fails == to.value().is_below(from.value())
   claim if succeeds {
-    is_cut_in_any_order(result, @shown_in(event.window_of(from, to)), event.window_of(from, to))
+    is_shown_in_any_order(result, @shown_in(event.window_of(from, to)), event.window_of(from, to))
   }
 
   claim if succeeds and can_compare(@contents) {
-    is_cut_in_order(result, @shown_in(event.window_of(from, to)), event.window_of(from, to))
+    is_shown_in_order(result, @shown_in(event.window_of(from, to)), event.window_of(from, to))
   }
 
   window = Window(from, to)
   shown = in_order(@meeting(window))
-  shown.map(each => window.show(each))
+  show(shown, window)
 }
 
 fn Piece.meeting(self, window: Window) -> List<Event<T>> {
@@ -265,9 +271,16 @@ fn Piece.meeting(self, window: Window) -> List<Event<T>> {
 
 fn cut<T: Owned + Copy>(events: [Event<T>], window: Window) -> List<Event<T>> {
   proved require every each in events { window.shares_time_with(each.span) }
-  claim is_cut(result, events, window)
+  claim is_cut(result, events, window), every each in result { each.is_as_listed() }
 
   events.map(each => window.cut(each))
+}
+
+fn show<T: Owned + Copy>(events: [Event<T>], window: Window) -> List<Event<T>> {
+  proved require every each in events { window.shares_time_with(each.span) }
+  claim is_shown(result, events, window)
+
+  events.map(each => window.show(each))
 }
 
 // The events as they are when the entry is moved to `time` and distances are multiplied by
@@ -344,20 +357,26 @@ spec fn is_cut<T: Owned + Copy>(parts: [Event<T>], events: [Event<T>], window: W
   parts.size == events.size and every at, part in parts { part.is_cut(events[at], window) }
 }
 
-spec fn is_cut_in_order<T: Owned + Copy>(
+spec fn is_shown<T: Owned + Copy>(parts: [Event<T>], events: [Event<T>], window: Window) -> Bool {
+  parts.size == events.size and every at, part in parts { part.is_shown(events[at], window) }
+}
+
+spec fn is_shown_in_order<T: Owned + Copy>(
   parts: [Event<T>],
   events: [Event<T>],
   window: Window,
 ) -> Bool {
-  any listed: List<Event<T>> { is_listing(listed, events) and is_cut(parts, listed, window) }
+  any listed: List<Event<T>> {
+    is_listing(listed, events) and is_shown(parts, listed, window)
+  }
 }
 
-spec fn is_cut_in_any_order<T: Owned + Copy>(
+spec fn is_shown_in_any_order<T: Owned + Copy>(
   parts: [Event<T>],
   events: [Event<T>],
   window: Window,
 ) -> Bool {
   any reordered: List<Event<T>> {
-    is_permutation(reordered, events) and is_cut(parts, reordered, window)
+    is_permutation(reordered, events) and is_shown(parts, reordered, window)
   }
 }
