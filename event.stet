@@ -96,7 +96,7 @@ internal fn Window.meets(self, span: Span) -> Bool {
 
 fn Window.clip(self, span: Span) -> Span {
   proved require @shares_time_with(span)
-  claim result.is_clipped(span, self)
+  claim result.is_clipped(span, self), result.is_within(span)
 
   Span { start: span.start.max(@from else span.start), end: span.end.min(@to else span.end) }
 }
@@ -113,6 +113,7 @@ pub type Event<T: Owned + Copy> {
   uncut: Span? = none,
   in_piece: Box<Span>? = none,
 }
+  claim @span.is_within(@span_in_piece()), @span_in_piece().is_within(@whole())
   claim if @in_piece is some(longer) { longer.value != @span }
 
 Event is Equal
@@ -159,6 +160,7 @@ internal fn Event.forget_piece(edit self) {
 internal fn Event.shift(self, offset: Fraction) -> Event<T> {
   claim result.is_shifted(self, offset.value())
 
+  proof shifting_keeps_within(@span, @whole(), offset.value())
   Event { value: @value, span: @span.shift(offset), uncut: @uncut?.shift(offset) }
 }
 
@@ -167,6 +169,7 @@ internal fn Event.shift(self, offset: Fraction) -> Event<T> {
 internal fn Event.scale(self, from: Fraction, to: Fraction, factor: Fraction) -> Event<T> {
   claim result.is_scaled(self, from.value(), to.value(), factor.value())
 
+  proof scaling_keeps_within(@span, @whole(), from.value(), to.value(), factor.value())
   Event {
     value: @value,
     span: @span.scale(from, to, factor),
@@ -266,6 +269,10 @@ internal spec fn Event.is_shown(self, original: Event<T>, window: Window) -> Boo
   @is_cut(original, window) and @span_in_piece() == original.span
 }
 
+spec fn Span.is_within(self, outer: Span) -> Bool {
+  not @start.value().is_below(outer.start.value()) and not outer.end.value().is_below(@end.value())
+}
+
 // Whether this span has exactly the times that are in both `original` and the window.
 spec fn Span.is_clipped(self, original: Span, window: Window) -> Bool {
   every time: Fraction {
@@ -291,6 +298,40 @@ internal spec fn window_of(from: Fraction?, to: Fraction?) -> Window { Window { 
 
 internal spec fn is_backward(from: Fraction?, to: Fraction?) -> Bool {
   from is some(start) and to is some(end) and end.value().is_below(start.value())
+}
+
+proof fn shifting_keeps_within(inner: Span, outer: Span, offset: Rational) {
+  require inner.is_within(outer)
+  claim every a: Span {
+    every b: Span {
+      if a.is_shifted(inner, offset) and b.is_shifted(outer, offset) { a.is_within(b) }
+    }
+  }
+
+  rational.plus_keeps_order(inner.start.value(), outer.start.value(), offset)
+  rational.plus_keeps_order(outer.end.value(), inner.end.value(), offset)
+}
+
+proof fn scaling_keeps_within(
+  inner: Span,
+  outer: Span,
+  from: Rational,
+  to: Rational,
+  factor: Rational,
+) {
+  require inner.is_within(outer)
+  claim every a: Span {
+    every b: Span {
+      if a.is_scaled(inner, from, to, factor) and b.is_scaled(outer, from, to, factor) {
+        a.is_within(b)
+      }
+    }
+  }
+
+  // The four times stay in order, or all turn around.
+  rational.scaling_keeps_or_turns_order(outer.start.value(), inner.start.value(), from, to, factor)
+  rational.scaling_keeps_or_turns_order(inner.start.value(), inner.end.value(), from, to, factor)
+  rational.scaling_keeps_or_turns_order(inner.end.value(), outer.end.value(), from, to, factor)
 }
 
 internal proof fn shifts_add(
