@@ -275,9 +275,11 @@ spec fn Span.is_within(self, outer: Span) -> Bool {
 
 // Whether this span has exactly the times that are in both `original` and the window.
 spec fn Span.is_clipped(self, original: Span, window: Window) -> Bool {
-  every time: Fraction {
-    @covers(time.value()) == (original.covers(time.value()) and window.covers(time.value()))
-  }
+  @start.value() == original.start.value().max((window.from else original.start).value())
+    and @end.value() == original.end.value().min((window.to else original.end).value())
+    and every time: Fraction {
+      @covers(time.value()) == (original.covers(time.value()) and window.covers(time.value()))
+    }
 }
 
 internal spec fn Window.shares_time_with(self, span: Span) -> Bool {
@@ -298,6 +300,13 @@ internal spec fn window_of(from: Fraction?, to: Fraction?) -> Window { Window { 
 
 internal spec fn is_backward(from: Fraction?, to: Fraction?) -> Bool {
   from is some(start) and to is some(end) and end.value().is_below(start.value())
+}
+
+internal proof fn shares_later_start(span: Span, from: Fraction, to: Fraction) {
+  spec window = window_of(from, to)
+  spec first = if span.start.value().is_below(from.value()) { from } else { span.start }
+  claim window.shares_time_with(span)
+    == (span.covers(first.value()) and window.covers(first.value()))
 }
 
 proof fn shifting_keeps_within(inner: Span, outer: Span, offset: Rational) {

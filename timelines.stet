@@ -4,7 +4,7 @@
 
 pub module
 
-part laws
+part laws, playing
 
 must only panic explicitly
 must terminate
