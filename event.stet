@@ -302,13 +302,6 @@ internal spec fn is_backward(from: Fraction?, to: Fraction?) -> Bool {
   from is some(start) and to is some(end) and end.value().is_below(start.value())
 }
 
-internal proof fn shares_later_start(span: Span, from: Fraction, to: Fraction) {
-  spec window = window_of(from, to)
-  spec first = if span.start.value().is_below(from.value()) { from } else { span.start }
-  claim window.shares_time_with(span)
-    == (span.covers(first.value()) and window.covers(first.value()))
-}
-
 proof fn shifting_keeps_within(inner: Span, outer: Span, offset: Rational) {
   require inner.is_within(outer)
   claim every a: Span {
@@ -318,6 +311,8 @@ proof fn shifting_keeps_within(inner: Span, outer: Span, offset: Rational) {
   }
 
   rational.plus_keeps_order(inner.start.value(), outer.start.value(), offset)
+
+  // The same goes for the ends.
   rational.plus_keeps_order(outer.end.value(), inner.end.value(), offset)
 }
 

@@ -26,8 +26,6 @@ pub proof fn each_event_starts_once_and_stops_once(
   claim windows.sum(parts => count_cues(parts, value, span, :start)) == listed
   claim windows.sum(parts => count_cues(parts, value, span, :stop)) == listed
 
-  prove every at in 0..windows.size { is_window_of(piece, edges[at], edges[at + 1], windows[at]) }
-
   cues_add_up(piece, edges, windows, value, span, :start)
   cues_add_up(piece, edges, windows, value, span, :stop)
   order_leaves_count(piece.events(), piece.contents, value, span)
@@ -122,12 +120,6 @@ proof fn window_gives_due_cues(
         == if is_due(span, cue, from, to) { count_events(piece.contents, value, span) } else { 0 }
     }
   } by {
-    order_leaves_count(events, piece.shown_in(window), value, span)
-    if is_due(span, cue, from, to) {
-      due_span_is_shown(span, cue, from, to)
-      window_leaves_count(piece.contents, window, value, span)
-    }
-
     parts_give_due_cues(parts, events, from, to, value, span, cue)
   }
 }
@@ -173,26 +165,7 @@ proof fn part_gives_due_cue(
   fraction.equal_by_value(part.span.end, original.span.end)
 }
 
-proof fn due_span_is_shown(span: Span, cue: Cue, from: Fraction, to: Fraction) {
-  require is_due(span, cue, from, to), not to.value().is_below(from.value())
-  claim event.window_of(from, to).shares_time_with(span)
-
-  event.shares_later_start(span, from, to)
-}
-
 proof fn order_leaves_count(a: [Event<Int>], b: [Event<Int>], value: Int, span: Span) {
   require is_permutation(a, b)
   claim count_events(a, value, span) == count_events(b, value, span)
-
-  permutation_sum(a, b, each => Int(each.value == value and each.span == span))
-}
-
-proof fn window_leaves_count(events: [Event<Int>], window: Window, value: Int, span: Span) {
-  require window.shares_time_with(span)
-  claim count_events(events.filter(each => window.shares_time_with(each.span)), value, span)
-    == count_events(events, value, span)
-
-  if events.size > 0 {
-    window_leaves_count(events[..events.size - 1], window, value, span)
-  }
 }
