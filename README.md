@@ -97,20 +97,25 @@ window 10..13
 A window goes event by event, so a stop may be listed before another event's earlier start. Schedule each for its time. To play all of a piece, begin no later than its first event, which may be before the entry, and read past the end of its last, since a window leaves out an instant at its very end.
 
 ## Cost
-A piece keeps all its events in memory, including each repeat, at about 100 bytes each. A repeat whose list the system has no room for stops the program at once, as out of memory, so limit a count that comes from outside.
+A piece keeps all its events in memory, including each repeat, at about 110 bytes each. A repeat whose list the system has no room for stops the program at once, as out of memory, so limit a count that comes from outside.
 
-`song = song.then(bar)` only takes time for the bar's events, while a window looks at every event of the piece. With a million events, a window takes up to 40 ms, and the other calls 0.1 to 0.4 s. They take up to 1.5 s with times as fine as nanoseconds, whose products outgrow 64 bits.
+`song = song.then(bar)` only takes time for the bar's events, while a window looks at every event of the piece. With a million events, a window takes up to 40 ms, or 80 ms if it cuts them all, and the other calls up to 0.4 s. They take up to 1.5 s with times as fine as nanoseconds, whose products outgrow 64 bits.
+
+An event that a window has cut keeps its span in the piece in an allocation of its own. So code that claims `never allocates` has to borrow an event, as `read Event<T>`, and can't copy it.
 
 A tempo that changes on every note makes times with thousands of digits. Combining such a time with a short one takes time in proportion to its digits, and with another long one, to their square. So 4,000 notes that speed up evenly take 30 ms to join, but 1 to 2 s to reverse or fit. If each note is 99/100 of the last, joining 2,000 takes 1.5 s. Those slow cases take about seven times as long for twice the notes.
 
 ## What's proved
 - Arithmetic on times, and comparing them, are exact.
-- A new event or piece, including a `single` or a `rest`, has just the values, times and marks that it was given. An event or a `single` is refused exactly when it would end before it starts.
+- A new event or piece, including a `single` or a `rest`, has just the values, times and marks that it was given. A new piece changes nothing of an event but its span in the piece, which becomes its span. An event or a `single` is refused exactly when it would end before it starts.
 - Joining moves the second piece's entry onto the first one's exit, and the distances between marks add exactly.
 - Joining is associative: `a.then(b).then(c) == a.then(b.then(c))`.
 - Joining, layering, repeating, stretching, reversing and fitting keep every event, with its value and whether it's partial, and put it at the time described above. `events()` lists each event once.
 - A trim or a window has each event that shares some time with it, cut to exactly that time, and no others. An event is marked as partial exactly when that shortened it, or it was partial already.
 - `events()` goes by start, and events that start together come in the order that they were put in, however long the list is. A window has its events in the order that `events()` has them. This has one condition, which is given below.
+- An event's span in the piece is its span if it's new or in `events()`. In a window, it's the span that the event has in `events()`.
+- An event's span lies within its span in the piece, and that lies within its whole span.
+- If windows follow each other and cover all of a piece's events, the player's two tests above start each event exactly once and stop it exactly once, at the times that `events()` gives, and do so for nothing else. It doesn't matter where the edges are.
 - Fitting lands the marks on the given times, and is refused exactly when the piece has no length and the two times differ.
 - No call loops forever.
 
@@ -120,7 +125,7 @@ A tempo that changes on every note makes times with thousands of digits. Combini
 - They're checked for events that hold an Int, and the code never looks at an event's value.
 
 ### What's only tested or checked
-- `to_float`, printing, and the details that a refusal carries are only tested.
+- `to_float`, printing, the details that a refusal carries, and which events are equal are only tested. A script runs this page's programs, and compares what they print.
 - The times under Cost were measured by hand. A script takes a million events through each operation, but would only notice a very large slowdown. Others check that combining a long time with a short one stays cheap, and that a repeat that can't fit stops at once.
 - `Fraction(n, 0)` is checked at run time, and panics. For a denominator that comes from outside, use `Fraction(n).div(Fraction(d))`, which returns none for 0.
 
