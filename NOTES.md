@@ -3,13 +3,15 @@
 ## Rules that must always hold
 1. My times are exact. Nothing is rounded and nothing overflows, however much I stretch and join.
 2. Joining puts the second piece's entry on the first one's exit, and the distances between their marks add exactly.
-3. It doesn't matter how I group my joins: I get the same piece.
+3. It doesn't matter how I group my joins: I get the same piece, sections included.
 4. I never lose an event unless I trim it away.
 5. My event list is in order of time, and events that start together are in the order that I put them in. A window shows all of it that's inside the window, in that order, and nothing else.
 6. An event that a window or a trim has cut is marked as partial, and no other is.
 7. Fitting lands a piece's marks exactly where I asked. It's refused only if that would mean stretching a piece that has no length.
 8. When I read a whole piece through windows that follow each other, wherever I put their edges, each event is shown as starting exactly once and as ending exactly once, at the times that the event list gives.
 9. An event's span lies within its span in the piece, and that lies within its whole span.
+10. However I arrange a piece, each section is exactly where an event that was given the same span would be.
+11. Placing or fitting into a piece never moves, changes or removes its marks, events or sections.
 
 ## Other rules that a user would notice
 - An event's span in the piece is the span that it has in the event list: after any trims, and before a window cut it. Two events that differ in it aren't equal.
@@ -24,4 +26,9 @@
 - A window keeps the order that events had before it cut them to the same start.
 - Events that a trim cuts to one start go in the order that they were put in.
 - Reversing doesn't turn around the order of events that start together afterward.
-- Two pieces are equal if they have the same marks, and the same events put in in the same order.
+- Two pieces are equal if they have the same marks, the same events put in in the same order, and the same sections put in in the same order.
+- Two sections are the same if they have the same name and span, and both or neither are partial. Unlike an event, a section doesn't remember the span that it was cut from.
+- A section that names a moment is trimmed as an instant is, so one at the very end of a trim is removed.
+- A repeat's limit applies to its events and to its sections separately. Too many sections are refused as `too_many_events`, in the same words, since a new case would break programs that match on the refusal.
+- A piece that's made from another's events has no sections.
+- Placing or fitting at every section of a name puts the copies in in the order of the list of sections. If several fits would be refused, the refusal is for the first.
