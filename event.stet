@@ -156,6 +156,12 @@ internal fn Event.forget_piece(edit self) {
   @in_piece = none
 }
 
+// Makes the event's span count as its whole span. If it's partial, it stays so.
+internal fn Event.forget_whole(edit self) {
+  if @is_partial() { @uncut = @span }
+  @in_piece = none
+}
+
 // Returns the same event, `offset` later.
 internal fn Event.shift(self, offset: Fraction) -> Event<T> {
   claim result.is_shifted(self, offset.value())

@@ -4,7 +4,7 @@
 
 pub module
 
-part laws, playing
+part sections, laws, playing
 
 must only panic explicitly
 must terminate
@@ -24,16 +24,21 @@ pub type Rational = rational.Rational
 
 // The contents stay in the order that they were put in, and are only sorted when they're read. That
 // order settles ties, and lets a join just append.
+//
+// Each section is kept as a label, which is an event whose value is the section's name. So the code
+// that arranges the events arranges the sections too.
 pub type Piece<T: Owned + Copy> {
   pub readonly entry: Fraction,
   pub readonly exit: Fraction,
   contents: List<Event<T>>,
+  labels: List<Event<Text>>,
 }
   claim every each in @contents { each.is_as_listed() }
 
 Piece is Equal
 
-// Why a piece can't be repeated that many times.
+// Why a piece can't be repeated that many times. Too many sections count as `too_many_events`,
+// since a new case would break a user's `match`.
 pub type BadCount = below_one | too_many_events
 
 BadCount is Shown {
@@ -64,7 +69,7 @@ pub fn Piece.new(entry: Fraction, exit: Fraction, take events: List<Event<T>>) -
   }
 
   for edit each in events { each.forget_piece() }
-  Piece { entry, exit, contents: events }
+  Piece { entry, exit, contents: events, labels: [] }
 }
 
 // A piece that enters at 0, with one event that lasts until its exit.
@@ -92,11 +97,11 @@ pub fn Piece.rest(length: Fraction) -> Piece<T> {
   Piece(Fraction(0), length, [])
 }
 
-// Sets the marks, and leaves the events where they are.
+// Sets the marks, and leaves the events and sections where they are.
 pub fn Piece.with_marks(take self, entry: Fraction, exit: Fraction) -> Piece<T> {
   claim result.entry == entry, result.exit == exit, identical(result.contents, old @contents)
 
-  Piece { entry, exit, contents: @contents }
+  Piece { entry, exit, contents: @contents, labels: @labels }
 }
 
 // The distance from the entry to the exit, which is negative if the exit comes first.
@@ -117,7 +122,7 @@ pub fn Piece.then(take self, next: Piece<T>) -> Piece<T> {
   exit = @exit.add(next.length())
   proof rational.plus_then_minus(@exit.value(), next.distance(), @entry.value())
   offset = @exit.sub(next.entry)
-  Piece { entry: @entry, exit, contents: with_shifted(@contents, next.contents, offset) }
+  @overlay(next, offset, exit)
 }
 
 // Plays two pieces together, by moving `other` so that its entry is on this one's. The result's
@@ -129,7 +134,7 @@ pub fn Piece.layer(take self, other: Piece<T>) -> Piece<T> {
 
   exit = @exit.max(@entry.add(other.length()))
   offset = @entry.sub(other.entry)
-  Piece { entry: @entry, exit, contents: with_shifted(@contents, other.contents, offset) }
+  @overlay(other, offset, exit)
 }
 
 // Joins `count` copies of the piece. A count below 1 is refused, since it would remove events.
@@ -144,24 +149,21 @@ pub fn Piece.repeat(self, count: Int) -> Piece<T> fails BadCount {
   claim if succeeds { is_repetition(result.contents, @contents, @distance()) }
 
   if count < 1 { fail :below_one }
-  total = i128(count) * @contents.size
-  if total > Size.max_items() { fail :too_many_events }
+  (total, total_labels) = (i128(count) * @contents.size, i128(count) * @labels.size)
+  if total > Size.max_items() or total_labels > Size.max_items() { fail :too_many_events }
 
   // Asking for all the room first stops a count that can't fit before it has filled the machine.
-  var contents = copy @contents
+  var contents = copy @contents, labels = copy @labels
   contents.reserve_exact(Int(total) - contents.size)
+  labels.reserve_exact(Int(total_labels) - labels.size)
 
   length = @length()
-  for at in @contents.size..Int(total) {
-    // Each event is the one a round before it, a length later.
-    invariant contents.size == at and is_repetition(contents, @contents, @distance())
-
-    contents.push(contents[at - @contents.size].shift(length))
-  }
+  repeat_up_to(edit contents, Int(total), length)
+  repeat_up_to(edit labels, Int(total_labels), length)
 
   distance = length.mul(Fraction(count))
   proof rational.minus_undoes_plus(@entry.value(), distance.value())
-  Piece { entry: @entry, exit: @entry.add(distance), contents }
+  Piece { entry: @entry, exit: @entry.add(distance), contents, labels }
 }
 
 // Multiplies every distance from the entry by `factor`, so a factor of 2 is twice as slow. A factor
@@ -173,7 +175,7 @@ pub fn Piece.stretch(self, factor: Fraction) -> Piece<T> {
 
   distance = @length().mul(factor)
   proof rational.minus_undoes_plus(@entry.value(), distance.value())
-  Piece { entry: @entry, exit: @entry.add(distance), contents: @scaled_contents(@entry, factor) }
+  @scaled(@entry, factor, @entry, @entry.add(distance))
 }
 
 // Plays the piece backward between the same marks, so its tail becomes a lead-in and its lead-in a
@@ -182,7 +184,7 @@ pub fn Piece.reverse(self) -> Piece<T> {
   claim result.entry == @entry, result.exit == @exit
   claim result.is_scaled(self, @exit.value(), rational.whole(-1))
 
-  Piece { entry: @entry, exit: @exit, contents: @scaled_contents(@exit, Fraction(-1)) }
+  @scaled(@exit, Fraction(-1), @entry, @exit)
 }
 
 // Moves and stretches the piece, with its lead-in and tail, so that its marks land on these times.
@@ -206,7 +208,7 @@ pub fn Piece.fit(self, entry: Fraction, exit: Fraction) -> Piece<T> fails NoLeng
     if entry == exit { Fraction(1) } else { fail NoLength { gap } }
   }
 
-  Piece { entry, exit, contents: @scaled_contents(entry, factor) }
+  @scaled(entry, factor, entry, exit)
 }
 
 // Fits the piece between the marks of `other`. To play the two together, layer them afterward.
@@ -220,9 +222,9 @@ pub fn Piece.fit_to<T: Owned + Copy, U: Owned + Copy>(self, other: Piece<U>) -> 
   @fit(other.entry, other.exit)
 }
 
-// Removes whatever is before `from`, or at or after `to`, and leaves the marks alone. An event that
-// crosses either time is cut there and marked as partial. Leave out a time to keep all of that
-// side.
+// Removes whatever is before `from`, or at or after `to`, and leaves the marks alone. An event or a
+// section that crosses either time is cut there and marked as partial. Leave out a time to keep all
+// of that side.
 pub fn Piece.trim(self, from: Fraction? = none, to: Fraction? = none) -> Piece<T>
     fails BackwardSpan {
   claim fails == event.is_backward(from, to)
@@ -232,7 +234,12 @@ pub fn Piece.trim(self, from: Fraction? = none, to: Fraction? = none) -> Piece<T
   }
 
   window = Window(from, to)
-  Piece { entry: @entry, exit: @exit, contents: cut(@meeting(window), window) }
+  contents = cut(meeting(@contents, window), window)
+
+  // A section doesn't show what it was cut from, so that mustn't make two pieces differ.
+  var labels = cut(meeting(@labels, window), window)
+  for edit label in labels { label.forget_whole() }
+  Piece { entry: @entry, exit: @exit, contents, labels }
 }
 
 // Returns every event, in order of start. Those that start together come in the order that they
@@ -259,14 +266,14 @@ pub fn Piece.window(self, from: Fraction, to: Fraction) -> List<Event<T>> fails 
   }
 
   window = Window(from, to)
-  shown = in_order(@meeting(window))
+  shown = in_order(meeting(@contents, window))
   show(shown, window)
 }
 
-fn Piece.meeting(self, window: Window) -> List<Event<T>> {
-  claim identical(result, @shown_in(window))
+fn meeting<T: Owned + Copy>(events: [Event<T>], window: Window) -> List<Event<T>> {
+  claim identical(result, events.filter(each => window.shares_time_with(each.span)))
 
-  @contents.filter(each => window.meets(each.span))
+  events.filter(each => window.meets(each.span))
 }
 
 fn cut<T: Owned + Copy>(events: [Event<T>], window: Window) -> List<Event<T>> {
@@ -283,10 +290,31 @@ fn show<T: Owned + Copy>(events: [Event<T>], window: Window) -> List<Event<T>> {
   events.map(each => window.show(each))
 }
 
-// The events as they are when the entry is moved to `time` and distances are multiplied by
-// `factor`.
-fn Piece.scaled_contents(self, time: Fraction, factor: Fraction) -> List<Event<T>> {
-  @contents.map(each => each.scale(@entry, time, factor))
+// The events and sections as they are when the entry is moved to `time` and distances are
+// multiplied by `factor`, with the marks that are given.
+fn Piece.scaled(
+  self,
+  time: Fraction,
+  factor: Fraction,
+  entry: Fraction,
+  exit: Fraction,
+) -> Piece<T> {
+  Piece {
+    entry,
+    exit,
+    contents: @contents.map(each => each.scale(@entry, time, factor)),
+    labels: @labels.map(each => each.scale(@entry, time, factor)),
+  }
+}
+
+// Adds the events and sections of `other`, `offset` later, and sets the exit.
+fn Piece.overlay(take self, other: Piece<T>, offset: Fraction, exit: Fraction) -> Piece<T> {
+  Piece {
+    entry: @entry,
+    exit,
+    contents: with_shifted(@contents, other.contents, offset),
+    labels: with_shifted(@labels, other.labels, offset),
+  }
 }
 
 fn with_shifted<T: Owned + Copy>(
@@ -298,6 +326,20 @@ fn with_shifted<T: Owned + Copy>(
 
   events.append(added.map(each => each.shift(offset)))
   events
+}
+
+// Adds rounds of the events, each `period` later than the last, until there are `total` of them.
+fn repeat_up_to<T: Owned + Copy>(edit events: List<Event<T>>, total: Int, period: Fraction) {
+  proved require events.size <= total <= Size.max_items(), events.size > 0 or total == 0
+  claim events.size == total, is_repetition(events, old events, period.value())
+
+  round = events.size
+  for at in round..total {
+    // Each event is the one a round before it, a period later.
+    invariant events.size == at and is_repetition(events, old events, period.value())
+
+    events.push(events[at - round].shift(period))
+  }
 }
 
 // The claims above are written in terms of these definitions, which are never compiled.
