@@ -2,11 +2,19 @@
 // ticks, and makes its ticks finer whenever a step would need a fraction of one.
 
 import big { Integer }
-import timelines { Event, Fraction, Piece, Span }
+import timelines { Event, Fraction, Piece, Section, Span }
 
 // `whole` is the start and end that a partial note had before it was cut.
 data Note { name: Int, start: Integer, end: Integer, whole: (Integer, Integer)? = none }
-data Model { ticks_per_unit: Integer, entry: Integer, exit: Integer, notes: List<Note> }
+
+// A section is modeled as a note, though only whether it has a `whole` is looked at.
+data Model {
+  ticks_per_unit: Integer,
+  entry: Integer,
+  exit: Integer,
+  notes: List<Note>,
+  sections: List<Note>,
+}
 
 // Generated times are in thirds, and close together so that they often coincide.
 type Thirds = Int where -6 <= it <= 6
@@ -14,7 +22,11 @@ type Length = Int where 0 <= it <= 6
 type Count = Int where 1 <= it <= 3
 type Notes = List<(Thirds, Length)> where it.size <= 4
 
-data Sketch { entry: Thirds, exit: Thirds, notes: Notes }
+// There are few names for sections, so that they're often shared.
+type Name = Int where 0 <= it <= 1
+type Sections = List<(Name, Thirds, Length)> where it.size <= 3
+
+data Sketch { entry: Thirds, exit: Thirds, notes: Notes, sections: Sections = [] }
 
 type Step =
   | join(Sketch)
@@ -34,6 +46,8 @@ type Step =
   | trim_from(Thirds)
   | trim_to(Thirds)
   | remake_from_window(Thirds, Length)
+  | name(Name)
+  | name_span(Name, Thirds, Thirds)
 
 type Steps = List<Step> where it.size <= 6
 
@@ -46,17 +60,18 @@ fn Sketch.piece(self, first_name: Int) -> Piece<Int> {
     events.push(Event(first_name + at, thirds(start), thirds(start + length)))
   }
 
-  Piece(thirds(@entry), thirds(@exit), events)
+  var piece = Piece(thirds(@entry), thirds(@exit), events)
+  for (name, start, length) in @sections {
+    piece = piece.with_section("{name}", thirds(start), thirds(start + length))
+  }
+
+  piece
 }
 
 fn Sketch.model(self, first_name: Int, ticks_per_unit: Integer) -> Model {
   var notes = List<Note>()
   for at, (start, length) in @notes {
-    notes.push(Note {
-      name: first_name + at,
-      start: ticks(start, ticks_per_unit),
-      end: ticks(start + length, ticks_per_unit),
-    })
+    notes.push(note_of(first_name + at, start, start + length, ticks_per_unit))
   }
 
   Model {
@@ -64,7 +79,14 @@ fn Sketch.model(self, first_name: Int, ticks_per_unit: Integer) -> Model {
     entry: ticks(@entry, ticks_per_unit),
     exit: ticks(@exit, ticks_per_unit),
     notes,
+    sections: @sections.map(
+      ((name, start, length)) => note_of(name, start, start + length, ticks_per_unit)
+    ),
   }
+}
+
+fn note_of(name: Int, start: Int, end: Int, ticks_per_unit: Integer) -> Note {
+  Note { name, start: ticks(start, ticks_per_unit), end: ticks(end, ticks_per_unit) }
 }
 
 // A unit always has a multiple of 3 ticks.
@@ -80,30 +102,32 @@ fn earlier_first(a: Integer, b: Integer) -> (Integer, Integer) {
 
 fn Note.uncut(self) -> (Integer, Integer) { @whole else (@start, @end) }
 
-fn Model.retimed(self, change: fn(Integer) -> Integer) -> Model {
-  notes = @notes.map(note => {
-    (start, end) = earlier_first(change(note.start), change(note.end))
-    whole = note.whole.map(((first, last)) => earlier_first(change(first), change(last)))
-    Note { name: note.name, start, end, whole }
-  })
+fn Note.retimed(self, change: fn(Integer) -> Integer) -> Note {
+  (start, end) = earlier_first(change(@start), change(@end))
+  whole = @whole.map(((first, last)) => earlier_first(change(first), change(last)))
+  Note { name: @name, start, end, whole }
+}
 
-  Model { ..self, entry: change(@entry), exit: change(@exit), notes }
+fn Model.retimed(self, change: fn(Integer) -> Integer) -> Model {
+  notes = @notes.map(note => note.retimed(change))
+  sections = @sections.map(section => section.retimed(change))
+  Model { ..self, entry: change(@entry), exit: change(@exit), notes, sections }
 }
 
 fn Model.entering_at(self, time: Integer) -> Model { @retimed(tick => tick.sub(@entry).add(time)) }
 
+fn Model.holding(self, other: Model) -> Model {
+  Model { ..self, notes: @notes + other.notes, sections: @sections + other.sections }
+}
+
 fn Model.joined(self, next: Model) -> Model {
   moved = next.entering_at(@exit)
-  Model { ..self, exit: moved.exit, notes: @notes + moved.notes }
+  Model { ..@holding(moved), exit: moved.exit }
 }
 
 fn Model.layered(self, other: Model) -> Model {
   moved = other.entering_at(@entry)
-  Model {
-    ..self,
-    exit: if is_before(@exit, moved.exit) { moved.exit } else { @exit },
-    notes: @notes + moved.notes,
-  }
+  Model { ..@holding(moved), exit: if is_before(@exit, moved.exit) { moved.exit } else { @exit } }
 }
 
 fn Model.stretched(self, top: Integer, bottom: Integer) -> Model {
@@ -126,8 +150,12 @@ fn Model.fitted(self, entry: Int, exit: Int) -> Model? {
 }
 
 fn Model.trimmed(self, first: Int?, last: Int?) -> Model {
+  Model { ..self, notes: @parts(@notes, first, last), sections: @parts(@sections, first, last) }
+}
+
+fn Model.parts(self, uncut: [Note], first: Int?, last: Int?) -> List<Note> {
   var notes = List<Note>()
-  for note in @notes {
+  for note in uncut {
     // A side that has no limit is as good as one that's beyond the note.
     from = first.map(count => ticks(count, @ticks_per_unit)) else note.start.sub_int(1)
     to = last.map(count => ticks(count, @ticks_per_unit)) else note.end.add_int(1)
@@ -142,21 +170,25 @@ fn Model.trimmed(self, first: Int?, last: Int?) -> Model {
     if is_before(part.start, part.end) { notes.push(part) }
   }
 
-  Model { ..self, notes }
+  notes
 }
 
 // The notes that a trim would keep some of, as they are before it.
 fn Model.meeting(self, first: Int, last: Int) -> List<Note> {
-  @notes.filter(note => not Model { ..self, notes: [note] }.trimmed(first, last).notes.is_empty())
+  @notes.filter(note => not @parts([note], first, last).is_empty())
 }
 
 fn Model.ordered(self) -> Model {
+  Model { ..self, notes: by_start(@notes), sections: by_start(@sections) }
+}
+
+fn by_start(put_in: [Note]) -> List<Note> {
   var notes = List<Note>()
-  for note in @notes {
+  for note in put_in {
     notes.insert(notes.count(other => not is_before(note.start, other.start)), note)
   }
 
-  Model { ..self, notes }
+  notes
 }
 
 fn Model.is_at(self, tick: Integer, time: Fraction) -> Bool {
@@ -175,6 +207,18 @@ fn Model.lists(self, events: [Event<Int>], in_piece: [Note]) -> Bool {
       and @is_at(note.uncut().0, events[at].whole().start)
       and @is_at(note.uncut().1, events[at].whole().end)
   }
+}
+
+fn Model.describes(self, modeled: Note, section: Section) -> Bool {
+  section.name == "{modeled.name}"
+    and section.is_partial() == (modeled.whole is not none)
+    and @is_at(modeled.start, section.span.start)
+    and @is_at(modeled.end, section.span.end)
+}
+
+fn Model.lists_sections(self, sections: [Section]) -> Bool {
+  sections.size == @sections.size
+    and every at, modeled in @sections { @describes(modeled, sections[at]) }
 }
 
 fn take_step(step: Step, name: Int, edit piece: Piece<Int>, edit model: Model) {
@@ -226,10 +270,8 @@ fn take_step(step: Step, name: Int, edit piece: Piece<Int>, edit model: Model) {
     }
     :reverse => {
       piece = piece.reverse()
-      model = Model {
-        ..model,
-        notes: model.retimed(tick => model.entry.add(model.exit).sub(tick)).notes,
-      }
+      mirrored = model.retimed(tick => model.entry.add(model.exit).sub(tick))
+      model = Model { ..mirrored, entry: model.entry, exit: model.exit }
     }
     :fit(entry, exit) => if model.fitted(entry, exit) is some(fitted) {
       piece = piece.fit(thirds(entry), thirds(exit))
@@ -257,7 +299,22 @@ fn take_step(step: Step, name: Int, edit piece: Piece<Int>, edit model: Model) {
     }
     :remake_from_window(from, length) => {
       piece = Piece(piece.entry, piece.exit, piece.window(thirds(from), thirds(from + length)))
-      model = model.ordered().trimmed(from, from + length)
+      model = Model { ..model.ordered().trimmed(from, from + length), sections: [] }
+    }
+    :name(section) => {
+      piece = piece.named("{section}")
+      (start, end) = earlier_first(model.entry, model.exit)
+      model.sections.push(Note { name: section, start, end })
+    }
+    :name_span(section, start, end) => if start <= end {
+      piece = piece.with_section("{section}", thirds(start), thirds(end))
+      model.sections.push(note_of(section, start, end, model.ticks_per_unit))
+    } else {
+      expect piece.with_section(
+        "{section}",
+        thirds(start),
+        thirds(end),
+      ) fails timelines.BackwardSpan { .. }
     }
   }
 }
@@ -275,9 +332,19 @@ test "any arrangement, and any window of it, agree with the model" (
 
     (listed, to) = (model.ordered(), from + length)
     expect listed.lists(piece.events(), listed.notes)
+    expect listed.lists_sections(piece.sections())
     expect listed.trimmed(from, to)
       .lists(piece.window(thirds(from), thirds(to)), listed.meeting(from, to))
   }
+}
+
+test "it doesn't matter how joins are grouped, sections included" (
+  x: Sketch,
+  y: Sketch,
+  z: Sketch,
+) {
+  (a, b, c) = (x.piece(0), y.piece(10).trim(to: Fraction(1, 2)), z.piece(20).trim(Fraction(0)))
+  expect a.then(b).then(c) == a.then(b.then(c))
 }
 
 test "reversing twice changes nothing, and reversing a join swaps its sides" (
