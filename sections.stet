@@ -14,6 +14,15 @@ fn Section.of(label: Event<Text>) -> Section {
   Section { name: label.value, span: label.span, was_cut: label.is_partial() }
 }
 
+// A section was picked that isn't there. `count` is how many do have the name.
+pub data NoSection { name: Text, count: Int }
+
+NoSection is Shown {
+  fn text(self) -> Text {
+    "no such section: {@count.with_noun("section has", "sections have")} the name \"{@name}\""
+  }
+}
+
 // Adds a section, which may overlap others, share their name and lie outside the marks.
 pub fn Piece.with_section(take self, take name: Text, start: Fraction, end: Fraction) -> Piece<T>
     fails BackwardSpan {
@@ -30,3 +39,15 @@ pub fn Piece.named(take self, take name: Text) -> Piece<T> {
 // Returns every section, in order of start. Those that start together come in the order that they
 // were put in.
 pub fn Piece.sections(self) -> List<Section> { in_order(@labels).map(label => Section.of(label)) }
+
+// Picks one of the sections that have exactly this name, counting from 1 in the order of
+// `sections()`.
+pub fn Piece.section(self, name: Str, number: Int) -> Section fails NoSection {
+  found = @labels_named(name)
+  if not 1 <= number <= found.size { fail NoSection { name, count: found.size } }
+  Section.of(found[number - 1])
+}
+
+fn Piece.labels_named(self, name: Str) -> List<Event<Text>> {
+  in_order(@labels.filter(label => label.value == name))
+}

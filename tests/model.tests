@@ -2,7 +2,7 @@
 // ticks, and makes its ticks finer whenever a step would need a fraction of one.
 
 import big { Integer }
-import timelines { Event, Fraction, Piece, Section, Span }
+import timelines { Event, Fraction, NoSection, Piece, Section, Span }
 
 // `whole` is the start and end that a partial note had before it was cut.
 data Note { name: Int, start: Integer, end: Integer, whole: (Integer, Integer)? = none }
@@ -221,6 +221,25 @@ fn Model.lists_sections(self, sections: [Section]) -> Bool {
     and every at, modeled in @sections { @describes(modeled, sections[at]) }
 }
 
+// The sections of one name, in the order of the list.
+fn Model.named(self, name: Int) -> List<Note> {
+  by_start(@sections).filter(section => section.name == name)
+}
+
+fn check_picks(piece: Piece<Int>, model: Model, name: Name) {
+  found = model.named(name)
+  for at, modeled in found.first_items(5) {
+    expect model.describes(modeled, piece.section("{name}", at + 1))
+  }
+
+  _ = piece.section("{name}", found.size + 1) catch refusal {
+    expect refusal == NoSection { name: "{name}", count: found.size }
+    return
+  }
+
+  panic("a section past the last was picked")
+}
+
 fn take_step(step: Step, name: Int, edit piece: Piece<Int>, edit model: Model) {
   match step {
     :join(next) => {
@@ -333,6 +352,7 @@ test "any arrangement, and any window of it, agree with the model" (
     (listed, to) = (model.ordered(), from + length)
     expect listed.lists(piece.events(), listed.notes)
     expect listed.lists_sections(piece.sections())
+    check_picks(piece, model, at % 2)
     expect listed.trimmed(from, to)
       .lists(piece.window(thirds(from), thirds(to)), listed.meeting(from, to))
   }

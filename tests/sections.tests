@@ -1,7 +1,7 @@
 // Tests naming sections, arranging pieces that have them, and finding them again.
 
-import timelines { BackwardSpan, Fraction, Piece }
-import ./songs { chorus, events, marks, note, piece_of, sections, song, verse }
+import timelines { BackwardSpan, Fraction, NoSection, Piece }
+import ./songs { chorus, events, marks, note, piece_of, sections, shown, song, verse }
 
 // A piece with marks at 0 and 4, no events, and these sections.
 fn outline(spans: [(Str, Int, Int)]) -> Piece<Text> {
@@ -88,6 +88,37 @@ test "pieces differ if a section or the order of putting them in does" {
 test "a partial section doesn't remember the span that it was cut from" {
   (from, to) = (Fraction(1), Fraction(2))
   expect outline([("a", 0, 4)]).trim(from, to) == outline([("a", 1, 3)]).trim(from, to)
+}
+
+test "a section is picked by its name, and its place among those of that name in the list" {
+  expect shown(song().section("chorus", 2)) == "chorus 12..16"
+  expect song().section("verse", 1) == song().sections()[0]
+  expect shown(song().reverse().section("chorus", 1)) == "chorus 0..4"
+
+  piece = outline([("x", 5, 6), ("y", 0, 1), ("x", 2, 9), ("x", 2, 2)])
+  expect [1, 2, 3].map(number => shown(piece.section("x", number))) == ["x 2..9", "x 2", "x 5..6"]
+}
+
+test "picking a section that isn't there is refused, with the name and how many have it" {
+  expect song()
+    .section("chorus", each(0, 3, -1, Int.min_value(), Int.max_value())) fails NoSection {
+      name: "chorus",
+      count: 2,
+    }
+
+  expect song().section("Chorus", 1) fails NoSection { name: "Chorus", count: 0 }
+  expect song().section(each("", "chorus ", "chor"), 1) fails NoSection { count: 0, .. }
+
+  trimmed = song().trim(Fraction(6), Fraction(12))
+  expect shown(trimmed.section("chorus", 1)) == "chorus 6..8 partial"
+  expect trimmed.section("chorus", 2) fails NoSection { name: "chorus", count: 1 }
+}
+
+test "a refusal to pick says what was wrong" {
+  expect "{NoSection { name: "chorus", count: 1 }}"
+    == `no such section: 1 section has the name "chorus"`
+  expect "{NoSection { name: "bridge", count: 0 }}"
+    == `no such section: 0 sections have the name "bridge"`
 }
 
 const intro = verse().trim(to: Fraction(2)) catch _ { Piece<Text>.rest(Fraction(0)) }
