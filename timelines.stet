@@ -4,7 +4,7 @@
 
 pub module
 
-part sections, laws, playing
+part sections, placing, laws, playing
 
 must only panic explicitly
 must terminate

@@ -1,0 +1,76 @@
+// Tests placing one piece on another, and fitting one into another's sections.
+
+import timelines { Event, Fraction, NoLength, NoSection, Piece }
+import ./songs { events, marks, note, piece_of, sections, song }
+
+fn fill() -> Piece<Text> {
+  piece_of(0, 2, [Event<Text>("flam", Fraction(-1, 2), Fraction(0)), note("roll", 0, 2)])
+}
+
+// Both of its marks are at 0.
+fn bang() -> Piece<Text> { piece_of(0, 0, [note("bang", 0, 1)]) }
+
+// The song, with a moment and a longer section that are both named "x".
+fn song_with_xs() -> Piece<Text> {
+  song().with_section("x", Fraction(1), Fraction(1)).with_section("x", Fraction(2), Fraction(3))
+}
+
+// Prints the events that `after` has beyond those of `before`, once it has checked that the marks,
+// the sections and the other events are as they were.
+fn added(before: Piece<Text>, after: Piece<Text>) -> Text {
+  old_events = before.events()
+  expect marks(after) == marks(before) and after.sections() == before.sections()
+  expect after.events().filter(each => old_events.has(each)) == old_events
+  events(piece_of(0, 0, after.events().filter(each => not old_events.has(each))))
+}
+
+test "a piece is placed with its entry on a time, or on either end of a section" {
+  expect added(song(), song().place(fill(), Fraction(6))) == "flam 11/2..6, roll 6..8"
+  expect added(song(), song().place_at(fill(), :start, "chorus", 1)) == "flam 7/2..4, roll 4..6"
+  expect added(song(), song().place_at(fill(), :end, "chorus", 2)) == "flam 31/2..16, roll 16..18"
+}
+
+test "placing and fitting go by the other piece's marks, wherever they are" {
+  late = piece_of(10, 12, [note("lead-in", 9, 10), note("tail", 11, 13)])
+  expect added(song(), song().place(late, Fraction(-5))) == "lead-in -6..-5, tail -4..-2"
+  expect added(song(), song().fit_in(late, "verse", 2)) == "lead-in 6..8, tail 10..14"
+}
+
+test "a piece whose exit comes first is mirrored to fit a section" {
+  backward = piece_of(2, 0, [note("a", 0, 1)])
+  expect added(song(), song().fit_in(backward, "chorus", 1)) == "a 6..8"
+}
+
+test "fitting into a moment makes instants" {
+  piece = song().with_section("hit", Fraction(13), Fraction(13)).reverse().stretch(Fraction(1, 3))
+  expect added(piece, piece.fit_in(fill(), "hit", 1)) == "flam 1, roll 1"
+}
+
+test "a partial section counts as it was cut, and what's fitted into it isn't partial" {
+  piece = song().trim(Fraction(6), Fraction(12))
+  expect added(piece, piece.fit_in(fill(), "chorus", 1)) == "flam 11/2..6, roll 6..8"
+  expect added(piece, piece.place_at(bang(), :start, "chorus", 1)) == "bang 6..7"
+}
+
+test "a piece that has no length only fits into a moment" {
+  expect added(song_with_xs(), song_with_xs().fit_in(bang(), "x", 1)) == "bang 1..2"
+  expect song_with_xs().fit_in(bang(), "x", 2) fails NoLength { .. }
+}
+
+test "the other piece brings its sections, which count as put in after all that was there" {
+  named = fill().named("fill").with_section("cut", Fraction(1), Fraction(9)).trim(to: Fraction(2))
+  expect sections(song().place_at(named, :start, "verse", 2))
+    == "verse 0..4, chorus 4..8, verse 8..12, fill 8..10, cut 9..10 partial, chorus 12..16"
+  expect sections(song().fit_in(named, "verse", 2))
+    == "verse 0..4, chorus 4..8, verse 8..12, fill 8..12, cut 10..12 partial, chorus 12..16"
+}
+
+test "placing at or fitting into a section that isn't there is refused" {
+  number = each(0, 3)
+  expect song().place_at(fill(), :end, "chorus", number) fails NoSection {
+    name: "chorus",
+    count: 2,
+  }
+
+  expect song().fit_in(fill(), "chorus", number) fails NoSection { name: "chorus", count: 2 }
+}
