@@ -1,7 +1,7 @@
 // Tests placing one piece on another, and fitting one into another's sections.
 
 import timelines { Event, Fraction, NoLength, NoSection, Piece }
-import ./songs { events, marks, note, piece_of, sections, song }
+import ./songs { events, marks, note, piece_of, sections, shown, song }
 
 fn fill() -> Piece<Text> {
   piece_of(0, 2, [Event<Text>("flam", Fraction(-1, 2), Fraction(0)), note("roll", 0, 2)])
@@ -73,4 +73,44 @@ test "placing at or fitting into a section that isn't there is refused" {
   }
 
   expect song().fit_in(fill(), "chorus", number) fails NoSection { name: "chorus", count: 2 }
+}
+
+test "a fill is fitted into every chorus" {
+  filled = song().fit_in_every(fill(), "chorus")
+  expect events(filled)
+    == "v 0..4, pickup 3..4, flam 3..4, c 4..9, roll 4..8, "
+      + "v 8..12, pickup 11..12, flam 11..12, c 12..17, roll 12..16"
+  expect marks(filled) == "0 to 16" and filled.sections() == song().sections()
+}
+
+test "only the sections that were there beforehand count" {
+  placed = song().place_at_every(fill().named("chorus"), :end, "chorus")
+  expect placed.events().size == 10
+  expect sections(placed)
+    == "verse 0..4, chorus 4..8, verse 8..12, chorus 8..10, chorus 12..16, chorus 16..18"
+  expect shown(placed.section("chorus", 2)) == "chorus 8..10"
+  expect song().fit_in_every(song(), "chorus").sections().size == 12
+}
+
+test "the copies are put in in the order of the list, and not that of naming" {
+  backward = song().reverse()
+  expect backward.place_at_every(fill(), :start, "verse")
+    == backward.place(fill(), Fraction(4)).place(fill(), Fraction(12))
+  expect backward.fit_in_every(fill(), "verse")
+    == backward.fit_in(fill(), "verse", 1).fit_in(fill(), "verse", 2)
+}
+
+test "sections that share a name and a span each get a copy" {
+  twice = piece_of(0, 2, []).named("x").named("x")
+  expect events(twice.place_at_every(bang(), :end, "x")) == "bang 2..3, bang 2..3"
+}
+
+test "a request for every section is refused if there are none, or if any one fit is" {
+  expect song().place_at_every(fill(), :start, "bridge") fails NoSection {
+    name: "bridge",
+    count: 0,
+  }
+
+  expect song().fit_in_every(fill(), "bridge") fails NoSection { name: "bridge", count: 0 }
+  expect song_with_xs().fit_in_every(bang(), "x") fails NoLength { .. }
 }
