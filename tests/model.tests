@@ -2,7 +2,7 @@
 // ticks, and makes its ticks finer whenever a step would need a fraction of one.
 
 import big { Integer }
-import timelines { Event, Fraction, NoSection, Piece, Section, Span }
+import timelines { Edge, Event, Fraction, NoLength, NoSection, Piece, Section, Span }
 
 // `whole` is the start and end that a partial note had before it was cut.
 data Note { name: Int, start: Integer, end: Integer, whole: (Integer, Integer)? = none }
@@ -28,6 +28,8 @@ type Sections = List<(Name, Thirds, Length)> where it.size <= 3
 
 data Sketch { entry: Thirds, exit: Thirds, notes: Notes, sections: Sections = [] }
 
+type Pick = number(Count) | all
+
 type Step =
   | join(Sketch)
   | join_onto(Sketch)
@@ -48,6 +50,10 @@ type Step =
   | remake_from_window(Thirds, Length)
   | name(Name)
   | name_span(Name, Thirds, Thirds)
+  | place(Sketch, Thirds)
+  | place_onto(Sketch, Thirds)
+  | place_at(Sketch, Edge, Name, Pick)
+  | fit_in(Sketch, Name, Pick)
 
 type Steps = List<Step> where it.size <= 6
 
@@ -226,6 +232,55 @@ fn Model.named(self, name: Int) -> List<Note> {
   by_start(@sections).filter(section => section.name == name)
 }
 
+fn Model.picked(self, name: Int, pick: Pick) -> List<Note> {
+  found = @named(name)
+  match pick {
+    :number(number) => if number <= found.size { [found[number - 1]] } else { [] }
+    :all => found
+  }
+}
+
+fn Model.placed(self, other: Model, time: Integer) -> Model { @holding(other.entering_at(time)) }
+
+// Returns none if any fit would stretch a piece that has no length.
+fn Model.filled(self, other: Sketch, first_name: Int, targets: [Note]) -> Model? {
+  length = other.exit - other.entry
+  if length == 0 {
+    var moved = self
+    for target in targets {
+      if target.start != target.end { return none }
+      moved = moved.placed(other.model(first_name, @ticks_per_unit), target.start)
+    }
+
+    return moved
+  }
+
+  // With ticks that much finer, each third of `other` takes as many as its target had.
+  var filled = @retimed(tick => tick.mul_int(length.abs()))
+  filled.ticks_per_unit = @ticks_per_unit.mul_int(length.abs())
+  for target in targets {
+    third = target.end.sub(target.start).mul_int(length.sign())
+    stretched = other.model(first_name, Integer.from_int(3)).retimed(tick => tick.mul(third))
+    filled = filled.placed(stretched, target.start.mul_int(length.abs()))
+  }
+
+  filled
+}
+
+fn Pick.place(self, piece: Piece<Int>, other: Piece<Int>, edge: Edge, name: Int) -> Piece<Int> {
+  match self {
+    :number(number) => piece.place_at(other, edge, "{name}", number)
+    :all => piece.place_at_every(other, edge, "{name}")
+  }
+}
+
+fn Pick.fit(self, piece: Piece<Int>, other: Piece<Int>, name: Int) -> Piece<Int> {
+  match self {
+    :number(number) => piece.fit_in(other, "{name}", number)
+    :all => piece.fit_in_every(other, "{name}")
+  }
+}
+
 fn check_picks(piece: Piece<Int>, model: Model, name: Name) {
   found = model.named(name)
   for at, modeled in found.first_items(5) {
@@ -296,13 +351,13 @@ fn take_step(step: Step, name: Int, edit piece: Piece<Int>, edit model: Model) {
       piece = piece.fit(thirds(entry), thirds(exit))
       model = fitted
     } else {
-      expect piece.fit(thirds(entry), thirds(exit)) fails timelines.NoLength { .. }
+      expect piece.fit(thirds(entry), thirds(exit)) fails NoLength { .. }
     }
     :fit_to(other) => if model.fitted(other.entry, other.exit) is some(fitted) {
       piece = piece.fit_to(other.piece(name))
       model = fitted
     } else {
-      expect piece.fit_to(other.piece(name)) fails timelines.NoLength { .. }
+      expect piece.fit_to(other.piece(name)) fails NoLength { .. }
     }
     :trim(from, length) => {
       piece = piece.trim(thirds(from), thirds(from + length))
@@ -319,6 +374,40 @@ fn take_step(step: Step, name: Int, edit piece: Piece<Int>, edit model: Model) {
     :remake_from_window(from, length) => {
       piece = Piece(piece.entry, piece.exit, piece.window(thirds(from), thirds(from + length)))
       model = Model { ..model.ordered().trimmed(from, from + length), sections: [] }
+    }
+    :place(other, time) => {
+      piece = piece.place(other.piece(name), thirds(time))
+      model =
+        model.placed(other.model(name, model.ticks_per_unit), ticks(time, model.ticks_per_unit))
+    }
+    :place_onto(base, time) => {
+      piece = base.piece(name).place(piece, thirds(time))
+      model =
+        base.model(name, model.ticks_per_unit).placed(model, ticks(time, model.ticks_per_unit))
+    }
+    :place_at(other, edge, section, pick) => {
+      targets = model.picked(section, pick)
+      if targets.is_empty() {
+        expect pick.place(piece, other.piece(name), edge, section) fails NoSection { .. }
+        return
+      }
+
+      piece = pick.place(piece, other.piece(name), edge, section)
+      for target in targets {
+        time = if edge is :start { target.start } else { target.end }
+        model = model.placed(other.model(name, model.ticks_per_unit), time)
+      }
+    }
+    :fit_in(other, section, pick) => {
+      targets = model.picked(section, pick)
+      if targets.is_empty() {
+        expect pick.fit(piece, other.piece(name), section) fails NoSection { .. }
+      } else if model.filled(other, name, targets) is some(filled) {
+        piece = pick.fit(piece, other.piece(name), section)
+        model = filled
+      } else {
+        expect pick.fit(piece, other.piece(name), section) fails NoLength { .. }
+      }
     }
     :name(section) => {
       piece = piece.named("{section}")
