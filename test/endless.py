@@ -1,5 +1,5 @@
 #!/usr/bin/env python3
-"""A repeat that can't fit in memory has to stop at once, and not fill the machine first."""
+"""A result that can't fit in memory has to stop at once, and not fill the machine first."""
 
 import os
 import subprocess
@@ -8,15 +8,38 @@ import time
 
 MAX_RESIDENT_BYTES = 300_000_000
 
-# No machine could hold this many events, though a list could number them.
+# No machine could hold this many events or sections, though a list could number them.
 SOURCE = """\
 import timelines { Fraction, Piece }
 
 fn main() {
-  endless = Piece.single(1, Fraction(1)).repeat(100_000_000_000_000)
+  note = Piece.single(1, Fraction(1))
+  bar = Piece<Int>.rest(Fraction(1)).named("bar")
+  [call] = Env.args() else panic("name a call")
+  endless = match call {
+    "events" => note.repeat(100_000_000_000_000)
+    "sections" => bar.repeat(100_000_000_000_000)
+    "place" => bar.repeat(300_000).place_at_every(bar.repeat(300_000), :end, "bar")
+    "fit" => bar.repeat(300_000).fit_in_every(note.repeat(300_000), "bar")
+    "refused" => {
+      cluster = note.with_marks(Fraction(0), Fraction(0)).repeat(300_000)
+      bar.repeat(300_000).fit_in_every(cluster, "bar")
+    }
+    else => panic("no such call")
+  }
+
   Console.print("{endless.length()}")
 }
 """
+
+# What each call's report has to say.
+REPORTS = {
+    "events": ["ran out of memory", "Piece.repeat"],
+    "sections": ["ran out of memory", "Piece.repeat"],
+    "place": ["ran out of memory", "Piece.make_room"],
+    "fit": ["ran out of memory", "Piece.make_room"],
+    "refused": ["a piece that has no length"],
+}
 
 
 def resident_bytes(process):
@@ -29,15 +52,16 @@ with open("tmp/endless.stet", "w") as source:
     source.write(SOURCE)
 
 subprocess.run(["stet", "build", "tmp/endless.stet", "-o", "tmp/endless"], check=True)
-program = subprocess.Popen(["tmp/endless"], stderr=subprocess.PIPE, text=True)
-try:
-    while program.poll() is None:
-        if resident_bytes(program) > MAX_RESIDENT_BYTES:
-            sys.exit("the repeat was filling memory, and had to be killed")
-        time.sleep(0.01)
-finally:
-    program.kill()
+for call, phrases in REPORTS.items():
+    program = subprocess.Popen(["tmp/endless", call], stderr=subprocess.PIPE, text=True)
+    try:
+        while program.poll() is None:
+            if resident_bytes(program) > MAX_RESIDENT_BYTES:
+                sys.exit(f"{call}: the program was filling memory, and had to be killed")
+            time.sleep(0.01)
+    finally:
+        program.kill()
 
-report = program.stderr.read()
-if "ran out of memory" not in report or "Piece.repeat" not in report:
-    sys.exit(f"the repeat ended with {program.returncode}: {report}")
+    report = program.stderr.read()
+    if not all(phrase in report for phrase in phrases):
+        sys.exit(f"{call}: the program ended with {program.returncode}: {report}")
