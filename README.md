@@ -37,7 +37,7 @@ Each call that arranges a piece returns a new one.
 | `with_marks(entry, exit)` | Sets the marks, and leaves the events where they are. |
 | `then(next)` | Moves `next` so that its entry is on this piece's exit, and joins them. |
 | `layer(other)` | Moves `other` so that the entries meet. The exit is the later of the two. |
-| `repeat(count)` | Joins `count` copies. It fails with `BadCount` below 1, or past 2^48 events. Memory runs out well before that (see Cost). |
+| `repeat(count)` | Joins `count` copies. It fails with `BadCount` below 1, or past 2^48 events or sections. Memory runs out well before that (see Cost). |
 | `stretch(factor)` | Multiplies every distance from the entry. |
 | `reverse()` | Plays the piece backward between the same marks. |
 | `fit(entry, exit)`, `fit_to(other)` | Move and stretch the piece so that its marks land on two times, or on the marks of `other`. They fail with `NoLength` if that would stretch a piece that has no length. |
@@ -50,6 +50,56 @@ An event has a `value` and a `span`, with a `start` and an `end`. If a window or
 `span_in_piece()` is where an event starts and ends in the piece that it was read from: after any trims, and before a window cut it. So it's the span that the event has in `events()`. Events that differ in it aren't equal. A new piece that's made from a window's events holds them as if they had been trimmed, in the order that they're given.
 
 Times are made with `Fraction(3, 4)` or `Fraction(2)`, in any unit that you like, and can grow to any size. They have `==`, `is_less_than`, `min`, `max`, `add`, `sub`, `neg`, `mul`, `div`, `numerator`, `denominator` and `to_float`.
+
+## Sections
+A *section* is a named span of a piece, such as a chorus. It goes wherever an event with that span would, so you can find it after any arranging, and put another piece there.
+
+```stet
+import local/timelines { Event, Fraction, Piece }
+
+fn main() {
+  verse = Piece<Text>.single("verse tune", Fraction(4)).named("verse")
+  chorus = Piece<Text>.single("chorus tune", Fraction(4)).named("chorus")
+  song = verse.then(chorus).repeat(2)
+  Console.print("chorus 2 is {song.section("chorus", 2).span}")
+
+  // The fill is two beats long, so it's stretched to twice that, along with its lead-in.
+  fill = Piece(Fraction(0), Fraction(2), [
+    Event<Text>("flam", Fraction(-1, 2), Fraction(0)),
+    Event<Text>("roll", Fraction(0), Fraction(2)),
+  ])
+
+  for event in song.fit_in_every(fill, "chorus").events() {
+    Console.print("{event.value} {event.span}")
+  }
+}
+```
+```
+chorus 2 is 12..16
+verse tune 0..4
+flam 3..4
+chorus tune 4..8
+roll 4..8
+verse tune 8..12
+flam 11..12
+chorus tune 12..16
+roll 12..16
+```
+
+| Call | What it does |
+|-|-|
+| `named(name)` | Adds a section from the earlier mark to the later. |
+| `with_section(name, start, end)` | Adds a section at those times, or names a moment if they're equal. It fails with `BackwardSpan` if the end is earlier. |
+| `sections()` | Lists the sections by start. Those that start together come in the order that they were put in. |
+| `section(name, number)` | Picks one of those that have exactly that name, counting from 1 in that list. |
+| `place(other, time)` | Adds `other`, unstretched, with its entry on that time. |
+| `place_at(other, edge, name, number)` | Places it on the `:start` or the `:end` of a picked section. |
+| `fit_in(other, name, number)` | Adds `other`, fitted to a picked section. It fails with `NoLength` where `fit` would. |
+| `place_at_every(other, edge, name)`, `fit_in_every(other, name)` | Do the same at each section of that name that was there beforehand, in the list's order. If any one fit is refused, the whole call is. |
+
+A `Section` has a `name` and a `span`, and `is_partial()` is true if a trim has cut it. Sections may overlap, lie outside the marks, and share a name and a span. They aren't in `events()` or in a window, but two pieces are only equal if they have the same sections, put in in the same order.
+
+Placing and fitting leave this piece's marks where they are. The other piece brings its lead-in, its tail and its own sections, which count as put in last. Asking for a section that isn't there, or for every section of a name that none has, fails with `NoSection`, which has the `name` and the `count` of sections that have it.
 
 ## Playing one window at a time
 Start a note where its span and its span in the piece start together, and stop it where they end together.
@@ -100,6 +150,8 @@ A window goes event by event, so a stop may be listed before another event's ear
 A piece keeps all its events in memory, including each repeat, at about 110 bytes each. A repeat whose list the system has no room for stops the program at once, as out of memory, so limit a count that comes from outside.
 
 `song = song.then(bar)` only takes time for the bar's events, while a window looks at every event of the piece. With a million events, a window takes up to 40 ms, or 80 ms if it cuts them all, and the other calls up to 0.4 s. They take up to 1.5 s with times as fine as nanoseconds, whose products outgrow 64 bits.
+
+A section takes about 140 bytes if its name is short, and a piece without any takes 24 bytes for their list. Naming and `place` only take time for what they add. Picking a section looks at all of them, which takes 10 to 120 ms for a million, so to fill many, use an `_every` call, or loop over `sections()` with `place`. Fitting two events into each of a million bars takes under 0.5 s. An `_every` call that the system has no room for stops the program at once, as a repeat does.
 
 An event that a window has cut keeps its span in the piece in an allocation of its own. So code that claims `never allocates` has to borrow an event, as `read Event<T>`, and can't copy it.
 
