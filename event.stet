@@ -156,12 +156,6 @@ internal fn Event.forget_piece(edit self) {
   @in_piece = none
 }
 
-// Makes the event's span count as its whole span. If it's partial, it stays so.
-internal fn Event.forget_whole(edit self) {
-  if @is_partial() { @uncut = @span }
-  @in_piece = none
-}
-
 // Returns the same event, `offset` later.
 internal fn Event.shift(self, offset: Fraction) -> Event<T> {
   claim result.is_shifted(self, offset.value())
@@ -191,6 +185,16 @@ internal fn Window.cut<T: Owned + Copy>(self, event: Event<T>) -> Event<T> {
   span = @clip(event.span)
   uncut = if span == event.span { event.uncut } else { some(event.whole()) }
   Event { value: event.value, span, uncut }
+}
+
+// Returns the same part as `cut`, but its whole span is just what's left of it.
+internal fn Window.cut_and_forget<T: Owned + Copy>(self, event: Event<T>) -> Event<T> {
+  proved require @shares_time_with(event.span)
+  claim result.is_part_of(event, self), result.whole() == result.span
+
+  var part = @cut(event)
+  if part.is_partial() { part.uncut = part.span }
+  part
 }
 
 // Returns the same part as `cut`, but it remembers the span that the event has in its piece.
@@ -265,10 +269,13 @@ spec fn Span.is_scaled(
 }
 
 internal spec fn Event.is_cut(self, original: Event<T>, window: Window) -> Bool {
+  @is_part_of(original, window) and @whole() == original.whole()
+}
+
+internal spec fn Event.is_part_of(self, original: Event<T>, window: Window) -> Bool {
   identical(@value, original.value)
     and @span.is_clipped(original.span, window)
     and @is_partial() == (original.is_partial() or @span != original.span)
-    and @whole() == original.whole()
 }
 
 internal spec fn Event.is_shown(self, original: Event<T>, window: Window) -> Bool {
@@ -344,10 +351,10 @@ proof fn scaling_keeps_within(
   rational.scaling_keeps_or_turns_order(inner.end.value(), outer.end.value(), from, to, factor)
 }
 
-internal proof fn shifts_add(
-  a: Event<Int>,
-  b: Event<Int>,
-  c: Event<Int>,
+internal proof fn shifts_add<T: Owned + Copy>(
+  a: Event<T>,
+  b: Event<T>,
+  c: Event<T>,
   first: Rational,
   second: Rational,
 ) {
@@ -362,10 +369,10 @@ internal proof fn shifts_add(
   rational.plus_associates(a.whole().end.value(), first, second)
 }
 
-internal proof fn shift_is_unique(
-  original: Event<Int>,
-  a: Event<Int>,
-  b: Event<Int>,
+internal proof fn shift_is_unique<T: Owned + Copy + Equal>(
+  original: Event<T>,
+  a: Event<T>,
+  b: Event<T>,
   offset: Rational,
 ) {
   require a.is_shifted(original, offset), b.is_shifted(original, offset)

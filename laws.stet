@@ -21,6 +21,19 @@ pub proof fn joining_is_associative(a: Piece<Int>, b: Piece<Int>, c: Piece<Int>)
     a.exit.value().minus(b.entry.value()),
     b.exit.value().minus(c.entry.value()),
   )
+
+  // The same goes for the sections.
+  extensions_associate(
+    a.labels,
+    b.labels,
+    c.labels,
+    ab.labels,
+    bc.labels,
+    left.labels,
+    right.labels,
+    a.exit.value().minus(b.entry.value()),
+    b.exit.value().minus(c.entry.value()),
+  )
 }
 
 // A player that follows the list never has to go back in time.
@@ -101,14 +114,14 @@ proof fn offsets_add(a: Piece<Int>, b: Piece<Int>, c: Piece<Int>, ab: Piece<Int>
   rational.plus_then_minus(b.exit.value(), middle.minus(b.entry.value()), c.entry.value())
 }
 
-proof fn extensions_associate(
-  a: [Event<Int>],
-  b: [Event<Int>],
-  c: [Event<Int>],
-  ab: [Event<Int>],
-  bc: [Event<Int>],
-  left: [Event<Int>],
-  right: [Event<Int>],
+proof fn extensions_associate<T: Owned + Copy + Equal>(
+  a: [Event<T>],
+  b: [Event<T>],
+  c: [Event<T>],
+  ab: [Event<T>],
+  bc: [Event<T>],
+  left: [Event<T>],
+  right: [Event<T>],
   b_offset: Rational,
   c_offset: Rational,
 ) {

@@ -68,6 +68,8 @@ pub fn Piece.new(entry: Fraction, exit: Fraction, take events: List<Event<T>>) -
     identical(result.contents, old events)
   }
 
+  claim result.labels.is_empty()
+
   for edit each in events { each.forget_piece() }
   Piece { entry, exit, contents: events, labels: [] }
 }
@@ -79,7 +81,10 @@ pub fn Piece.single(take value: T, length: Fraction) -> Piece<T> fails BackwardS
     result.entry.value() == rational.whole(0) and result.exit == length
   }
 
-  claim if succeeds { result.distance() == length.value() }
+  claim if succeeds {
+    result.distance() == length.value() and result.labels.is_empty()
+  }
+
   claim if succeeds {
     result.contents.size == 1 and result.contents[0].is_new(old value, result.entry, result.exit)
   }
@@ -91,7 +96,7 @@ pub fn Piece.single(take value: T, length: Fraction) -> Piece<T> fails BackwardS
 // A piece that enters at 0 and has no events. Joining a rest of negative length steps back in time.
 pub fn Piece.rest(length: Fraction) -> Piece<T> {
   claim result.entry.value() == rational.whole(0), result.exit == length
-  claim result.distance() == length.value(), result.contents.is_empty()
+  claim result.distance() == length.value(), result.contents.is_empty(), result.labels.is_empty()
 
   proof rational.plus_zero(length.value())
   Piece(Fraction(0), length, [])
@@ -100,6 +105,7 @@ pub fn Piece.rest(length: Fraction) -> Piece<T> {
 // Sets the marks, and leaves the events and sections where they are.
 pub fn Piece.with_marks(take self, entry: Fraction, exit: Fraction) -> Piece<T> {
   claim result.entry == entry, result.exit == exit, identical(result.contents, old @contents)
+  claim identical(result.labels, old @labels)
 
   Piece { entry, exit, contents: @contents, labels: @labels }
 }
@@ -140,13 +146,15 @@ pub fn Piece.layer(take self, other: Piece<T>) -> Piece<T> {
 // Joins `count` copies of the piece. A count below 1 is refused, since it would remove events.
 // Every copy is kept in memory, and the program stops if there's no room for them.
 pub fn Piece.repeat(self, count: Int) -> Piece<T> fails BadCount {
-  claim fails == (count < 1 or count * @contents.size > Size.max_items())
+  claim fails == (count < 1 or count * max(@contents.size, @labels.size) > Size.max_items())
   claim if succeeds {
     result.entry == @entry and result.distance() == @distance().times(rational.whole(count))
   }
 
   claim if succeeds { result.contents.size == count * @contents.size }
   claim if succeeds { is_repetition(result.contents, @contents, @distance()) }
+  claim if succeeds { result.labels.size == count * @labels.size }
+  claim if succeeds { is_repetition(result.labels, @labels, @distance()) }
 
   if count < 1 { fail :below_one }
   (total, total_labels) = (i128(count) * @contents.size, i128(count) * @labels.size)
@@ -233,13 +241,17 @@ pub fn Piece.trim(self, from: Fraction? = none, to: Fraction? = none) -> Piece<T
     is_cut(result.contents, @shown_in(event.window_of(from, to)), event.window_of(from, to))
   }
 
-  window = Window(from, to)
-  contents = cut(meeting(@contents, window), window)
+  claim if succeeds {
+    are_cut_labels(result.labels, @labels, event.window_of(from, to))
+  }
 
-  // A section doesn't show what it was cut from, so that mustn't make two pieces differ.
-  var labels = cut(meeting(@labels, window), window)
-  for edit label in labels { label.forget_whole() }
-  Piece { entry: @entry, exit: @exit, contents, labels }
+  window = Window(from, to)
+  Piece {
+    entry: @entry,
+    exit: @exit,
+    contents: cut(meeting(@contents, window), window),
+    labels: cut_labels(@labels, window),
+  }
 }
 
 // Returns every event, in order of start. Those that start together come in the order that they
@@ -281,6 +293,13 @@ fn cut<T: Owned + Copy>(events: [Event<T>], window: Window) -> List<Event<T>> {
   claim is_cut(result, events, window), every each in result { each.is_as_listed() }
 
   events.map(each => window.cut(each))
+}
+
+// A section doesn't show what it was cut from, so that mustn't make two pieces differ.
+fn cut_labels(labels: [Event<Text>], window: Window) -> List<Event<Text>> {
+  claim are_cut_labels(result, labels, window)
+
+  meeting(labels, window).map(label => window.cut_and_forget(label))
 }
 
 fn show<T: Owned + Copy>(events: [Event<T>], window: Window) -> List<Event<T>> {
@@ -346,18 +365,30 @@ fn repeat_up_to<T: Owned + Copy>(edit events: List<Event<T>>, total: Int, period
 
 pub spec fn Piece.distance(self) -> Rational { @exit.value().minus(@entry.value()) }
 
-// Whether this piece holds just the events of `base` and of `added`, whose entry was moved to
-// `time`.
+// Whether this piece holds just the events and sections of `base` and of `added`, whose entry was
+// moved to `time`.
 pub spec fn Piece.is_overlay(self, base: Piece<T>, added: Piece<T>, time: Rational) -> Bool {
-  is_extension(@contents, base.contents, added.contents, time.minus(added.entry.value()))
+  offset = time.minus(added.entry.value())
+  is_extension(@contents, base.contents, added.contents, offset)
+    and is_extension(@labels, base.labels, added.labels, offset)
 }
 
-// Whether this piece holds just the events of `original`, with its entry moved to `time` and its
-// distances multiplied by `factor`.
+// Whether this piece holds just the events and sections of `original`, with its entry moved to
+// `time` and its distances multiplied by `factor`.
 pub spec fn Piece.is_scaled(self, original: Piece<T>, time: Rational, factor: Rational) -> Bool {
-  @contents.size == original.contents.size and every at, each in @contents {
-    each.is_scaled(original.contents[at], original.entry.value(), time, factor)
-  }
+  are_scaled(@contents, original.contents, original.entry.value(), time, factor)
+    and are_scaled(@labels, original.labels, original.entry.value(), time, factor)
+}
+
+spec fn are_scaled<T: Owned + Copy>(
+  events: [Event<T>],
+  original: [Event<T>],
+  from: Rational,
+  to: Rational,
+  factor: Rational,
+) -> Bool {
+  events.size == original.size
+    and every at, each in events { each.is_scaled(original[at], from, to, factor) }
 }
 
 // Whether this piece is `original`, moved and stretched so that the marks go with the events.
@@ -397,6 +428,13 @@ spec fn Piece.shown_in(self, window: Window) -> [Event<T>] {
 
 spec fn is_cut<T: Owned + Copy>(parts: [Event<T>], events: [Event<T>], window: Window) -> Bool {
   parts.size == events.size and every at, part in parts { part.is_cut(events[at], window) }
+}
+
+spec fn are_cut_labels(parts: [Event<Text>], labels: [Event<Text>], window: Window) -> Bool {
+  kept = labels.filter(label => window.shares_time_with(label.span))
+  parts.size == kept.size and every at, part in parts {
+    part.is_part_of(kept[at], window) and part.whole() == part.span
+  }
 }
 
 spec fn is_shown<T: Owned + Copy>(parts: [Event<T>], events: [Event<T>], window: Window) -> Bool {
