@@ -42,6 +42,6 @@ internal spec fn can_compare<T: Owned + Copy>(events: [Event<T>]) -> Bool {
   }
 }
 
-internal proof fn small_times_can_be_compared(events: [Event<Int>]) {
+internal proof fn small_times_can_be_compared<T: Owned + Copy>(events: [Event<T>]) {
   claim if every each in events { each.span.start.is_small() } { can_compare(events) }
 }

@@ -11,6 +11,8 @@ Section is Equal
 pub fn Section.is_partial(self) -> Bool { @was_cut }
 
 fn Section.of(label: Event<Text>) -> Section {
+  claim result.describes(label)
+
   Section { name: label.value, span: label.span, was_cut: label.is_partial() }
 }
 
@@ -26,28 +28,83 @@ NoSection is Shown {
 // Adds a section, which may overlap others, share their name and lie outside the marks.
 pub fn Piece.with_section(take self, take name: Text, start: Fraction, end: Fraction) -> Piece<T>
     fails BackwardSpan {
+  claim fails == end.value().is_below(start.value())
+  claim if succeeds {
+    result.adds_section(old self, old name, start.value(), end.value())
+  }
+
   @labels.push(Event(name, start, end))
   self
 }
 
 // Adds a section that runs from the earlier mark to the later.
 pub fn Piece.named(take self, take name: Text) -> Piece<T> {
+  spec marks = ((old @entry).value(), (old @exit).value())
+  claim result.adds_section(old self, old name, marks.0.min(marks.1), marks.0.max(marks.1))
+
   (start, end) = (@entry.min(@exit), @entry.max(@exit))
   @with_section(name, start, end) catch _ { never }
 }
 
 // Returns every section, in order of start. Those that start together come in the order that they
 // were put in.
-pub fn Piece.sections(self) -> List<Section> { in_order(@labels).map(label => Section.of(label)) }
+pub fn Piece.sections(self) -> List<Section> {
+  claim any listed: List<Event<Text>> { is_in_order(listed, @labels) and describe(result, listed) }
+
+  in_order(@labels).map(label => Section.of(label))
+}
 
 // Picks one of the sections that have exactly this name, counting from 1 in the order of
 // `sections()`.
 pub fn Piece.section(self, name: Str, number: Int) -> Section fails NoSection {
+  claim fails == not (1 <= number <= @count_named(name))
+  claim if succeeds {
+    result.name == name and result.describes(@labels_named(name)[number - 1])
+  }
+
   found = @labels_named(name)
   if not 1 <= number <= found.size { fail NoSection { name, count: found.size } }
   Section.of(found[number - 1])
 }
 
 fn Piece.labels_named(self, name: Str) -> List<Event<Text>> {
+  claim result.size == @count_named(name), every label in result { label.value == name }
+  claim is_in_order(result, @labels.filter(label => label.value == name))
+
   in_order(@labels.filter(label => label.value == name))
+}
+
+// The claims above are written in terms of these definitions, which are never compiled.
+
+// Whether this piece is `base` with one more section, which is put in last and isn't partial.
+spec fn Piece.adds_section(
+  self,
+  base: Piece<T>,
+  name: Str,
+  start: Rational,
+  end: Rational,
+) -> Bool {
+  last = @labels.last() else return false
+  @entry == base.entry
+    and @exit == base.exit
+    and identical(@contents, base.contents)
+    and identical(@labels, base.labels + [last])
+    and last.value == name
+    and last.span.start.value() == start
+    and last.span.end.value() == end
+    and not last.is_partial()
+}
+
+spec fn Piece.count_named(self, name: Str) -> Int { @labels.count(label => label.value == name) }
+
+spec fn is_in_order(listed: [Event<Text>], labels: [Event<Text>]) -> Bool {
+  is_permutation(listed, labels) and if can_compare(labels) { is_listing(listed, labels) }
+}
+
+spec fn Section.describes(self, label: Event<Text>) -> Bool {
+  @name == label.value and @span == label.span and @is_partial() == label.is_partial()
+}
+
+spec fn describe(sections: [Section], labels: [Event<Text>]) -> Bool {
+  sections.size == labels.size and every at, each in sections { each.describes(labels[at]) }
 }

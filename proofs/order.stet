@@ -3,11 +3,11 @@
 
 part of order
 
-internal proof fn filter_keeps_listing(
-  listed: [Event<Int>],
-  events: [Event<Int>],
-  some_listed: [Event<Int>],
-  keep: fn(Event<Int>) -> Bool,
+internal proof fn filter_keeps_listing<T: Owned + Copy>(
+  listed: [Event<T>],
+  events: [Event<T>],
+  some_listed: [Event<T>],
+  keep: fn(Event<T>) -> Bool,
 ) {
   require is_listing(listed, events), is_listing(some_listed, events.filter(keep))
   claim identical(some_listed, listed.filter(keep))
@@ -18,25 +18,25 @@ internal proof fn filter_keeps_listing(
   filter_commutes(events, keep)
 }
 
-internal proof fn sorted_is_its_own_listing(events: [Event<Int>]) {
+internal proof fn sorted_is_its_own_listing<T: Owned + Copy>(events: [Event<T>]) {
   require events.sorted(starts_before)
   claim is_listing(events, events)
 }
 
-spec fn by_start(events: [Event<Int>]) -> [Event<Int>] {
+spec fn by_start<T: Owned + Copy>(events: [Event<T>]) -> [Event<T>] {
   claim result.size == events.size
 
   last = events.last() else return []
   inserted(by_start(events[..events.size - 1]), last)
 }
 
-spec fn inserted(listed: [Event<Int>], added: Event<Int>) -> [Event<Int>] {
+spec fn inserted<T: Owned + Copy>(listed: [Event<T>], added: Event<T>) -> [Event<T>] {
   at = place(listed, added)
   listed[..at] + [added] + listed[at..]
 }
 
 // An event goes just before the first one that starts later.
-spec fn place(listed: [Event<Int>], added: Event<Int>) -> Int {
+spec fn place<T: Owned + Copy>(listed: [Event<T>], added: Event<T>) -> Int {
   opaque
 
   claim 0 <= result <= listed.size
@@ -47,7 +47,7 @@ spec fn place(listed: [Event<Int>], added: Event<Int>) -> Int {
 }
 
 // Where each item of `by_start(events)` came from.
-spec fn sources(events: [Event<Int>]) -> [Int] {
+spec fn sources<T: Owned + Copy>(events: [Event<T>]) -> [Int] {
   claim result.size == events.size
 
   last = events.last() else return []
@@ -56,18 +56,18 @@ spec fn sources(events: [Event<Int>]) -> [Int] {
   sources(rest)[..at] + [rest.size] + sources(rest)[at..]
 }
 
-proof fn later_after_place(listed: [Event<Int>], added: Event<Int>) {
+proof fn later_after_place<T: Owned + Copy>(listed: [Event<T>], added: Event<T>) {
   require listed.sorted(starts_before)
   claim every at in place(listed, added)..listed.size { starts_before(added, listed[at]) }
 }
 
-proof fn by_start_is_sorted(events: [Event<Int>]) {
+proof fn by_start_is_sorted<T: Owned + Copy>(events: [Event<T>]) {
   claim by_start(events).sorted(starts_before)
 
   if events.last() is some(last) { by_start_is_sorted(events[..events.size - 1]) }
 }
 
-proof fn sources_are_right(events: [Event<Int>]) {
+proof fn sources_are_right<T: Owned + Copy>(events: [Event<T>]) {
   claim every at in 0..events.size {
     0 <= sources(events)[at] < events.size
       and identical(by_start(events)[at], events[sources(events)[at]])
@@ -76,13 +76,13 @@ proof fn sources_are_right(events: [Event<Int>]) {
   if events.size > 0 { sources_are_right(events[..events.size - 1]) }
 }
 
-proof fn sources_are_distinct(events: [Event<Int>], source: Int) {
+proof fn sources_are_distinct<T: Owned + Copy>(events: [Event<T>], source: Int) {
   claim sources(events).count_of(source) == Int(0 <= source < events.size)
 
   if events.size > 0 { sources_are_distinct(events[..events.size - 1], source) }
 }
 
-proof fn ties_keep_their_sources_in_order(events: [Event<Int>]) {
+proof fn ties_keep_their_sources_in_order<T: Owned + Copy>(events: [Event<T>]) {
   claim every j in 0..events.size {
     every i in 0..j {
       sources(events)[i] < sources(events)[j]
@@ -99,7 +99,7 @@ proof fn ties_keep_their_sources_in_order(events: [Event<Int>]) {
   }
 }
 
-proof fn listing_is_by_start(listed: [Event<Int>], events: [Event<Int>]) {
+proof fn listing_is_by_start<T: Owned + Copy>(listed: [Event<T>], events: [Event<T>]) {
   require is_listing(listed, events)
   claim identical(listed, by_start(events))
 
@@ -114,7 +114,7 @@ proof fn listing_is_by_start(listed: [Event<Int>], events: [Event<Int>]) {
   stable_sorts_agree(listed, by_start(events), events, starts_before)
 }
 
-proof fn filter_commutes(events: [Event<Int>], keep: fn(Event<Int>) -> Bool) {
+proof fn filter_commutes<T: Owned + Copy>(events: [Event<T>], keep: fn(Event<T>) -> Bool) {
   claim identical(by_start(events.filter(keep)), by_start(events).filter(keep))
 
   if events.last() is some(last) {
@@ -125,10 +125,10 @@ proof fn filter_commutes(events: [Event<Int>], keep: fn(Event<Int>) -> Bool) {
   }
 }
 
-proof fn filter_commutes_with_inserting(
-  listed: [Event<Int>],
-  added: Event<Int>,
-  keep: fn(Event<Int>) -> Bool,
+proof fn filter_commutes_with_inserting<T: Owned + Copy>(
+  listed: [Event<T>],
+  added: Event<T>,
+  keep: fn(Event<T>) -> Bool,
 ) {
   require listed.sorted(starts_before)
   claim identical(
@@ -141,7 +141,11 @@ proof fn filter_commutes_with_inserting(
   inserted_between(earlier.filter(keep), later.filter(keep), added)
 }
 
-proof fn inserted_between(earlier: [Event<Int>], later: [Event<Int>], added: Event<Int>) {
+proof fn inserted_between<T: Owned + Copy>(
+  earlier: [Event<T>],
+  later: [Event<T>],
+  added: Event<T>,
+) {
   require every each in earlier { not starts_before(added, each) }
   require every each in later { starts_before(added, each) }
   claim identical(inserted(earlier + later, added), earlier + [added] + later)
