@@ -15,6 +15,8 @@ fn Edge.of(self, span: Span) -> Fraction {
 
 // Adds `other`, unstretched, with its entry on `time`.
 pub fn Piece.place(take self, other: Piece<T>, time: Fraction) -> Piece<T> {
+  claim result.keeps(old self), result.is_overlay(old self, other, time.value())
+
   exit = copy @exit
   @overlay(other, time.sub(other.entry), exit)
 }
@@ -22,6 +24,12 @@ pub fn Piece.place(take self, other: Piece<T>, time: Fraction) -> Piece<T> {
 // Adds `other`, unstretched, with its entry on the start or the end of `section(name, number)`.
 pub fn Piece.place_at(take self, other: Piece<T>, edge: Edge, name: Str, number: Int) -> Piece<T>
     fails NoSection {
+  claim fails == not (1 <= number <= (old self).count_named(name))
+  claim if succeeds { result.keeps(old self) }
+  claim if succeeds {
+    result.is_placed(old self, other, edge, (old self).section(name, number).span)
+  }
+
   time = edge.of(@section(name, number).span)
   @place(other, time)
 }
@@ -30,9 +38,20 @@ pub fn Piece.place_at(take self, other: Piece<T>, edge: Edge, name: Str, number:
 // `other` brings don't count.
 pub fn Piece.place_at_every(take self, other: Piece<T>, edge: Edge, name: Str) -> Piece<T>
     fails NoSection {
+  claim fails == ((old self).count_named(name) == 0)
+  claim if succeeds { result.keeps(old self) }
+  claim if succeeds {
+    result.is_placed_on_each(old self, other, edge, (old self).labels_named(name))
+  }
+
   targets = @targets(name)
   @make_room(other, targets.size)
-  for target in targets { self = @place(other, edge.of(target.span)) }
+  for at, target in targets {
+    invariant @keeps(old self) and @is_placed_on_each(old self, other, edge, targets[..at])
+
+    self = @place(other, edge.of(target.span))
+  }
+
   self
 }
 
@@ -40,6 +59,17 @@ pub fn Piece.place_at_every(take self, other: Piece<T>, edge: Edge, name: Str) -
 // `section(name, number)`.
 pub fn Piece.fit_in(take self, other: Piece<T>, name: Str, number: Int) -> Piece<T>
     fails NoSection | NoLength {
+  claim if 1 <= number <= (old self).count_named(name) {
+    fails == not other.can_fill((old self).section(name, number).span)
+  } else {
+    fails NoSection
+  }
+
+  claim if succeeds { result.keeps(old self) }
+  claim if succeeds {
+    result.is_filled(old self, other, (old self).section(name, number).span)
+  }
+
   section = @section(name, number)
   @fit_in_span(other, section.span)
 }
@@ -48,6 +78,11 @@ pub fn Piece.fit_in(take self, other: Piece<T>, name: Str, number: Int) -> Piece
 // `other` brings don't count. If any one fit is refused, they all are.
 pub fn Piece.fit_in_every(take self, other: Piece<T>, name: Str) -> Piece<T>
     fails NoSection | NoLength {
+  spec named = (old self).labels_named(name)
+  claim fails == (named.is_empty() or any label in named { not other.can_fill(label.span) })
+  claim if succeeds { result.keeps(old self) }
+  claim if succeeds { result.is_filled_in_each(old self, other, named) }
+
   targets = @targets(name)
 
   // The marks are tried alone first, so that a refusal doesn't need the memory for a result.
@@ -55,7 +90,12 @@ pub fn Piece.fit_in_every(take self, other: Piece<T>, name: Str) -> Piece<T>
   for target in targets { _ = marks.fit(target.span.start, target.span.end) }
 
   @make_room(other, targets.size)
-  for target in targets { self = @fit_in_span(other, target.span) }
+  for at, target in targets {
+    invariant @keeps(old self) and @is_filled_in_each(old self, other, targets[..at])
+
+    self = @fit_in_span(other, target.span)
+  }
+
   self
 }
 
@@ -72,8 +112,74 @@ fn Piece.make_room(edit self, other: Piece<T>, copies: Size) {
 }
 
 fn Piece.fit_in_span(take self, other: Piece<T>, span: Span) -> Piece<T> fails NoLength {
+  claim fails == not other.can_fill(span)
+  claim if succeeds {
+    result.keeps(old self) and result.is_filled(old self, other, span)
+  }
+
   fitted = other.fit(span.start, span.end)
   @contents.append(fitted.contents)
   @labels.append(fitted.labels)
   self
+}
+
+// The claims above are written in terms of these definitions, which are never compiled.
+
+// Whether this piece has the marks of `base`, and has its events and sections as they were, first.
+spec fn Piece.keeps(self, base: Piece<T>) -> Bool {
+  @entry == base.entry
+    and @exit == base.exit
+    and @contents.size >= base.contents.size
+    and identical(@contents[..base.contents.size], base.contents)
+    and @labels.size >= base.labels.size
+    and identical(@labels[..base.labels.size], base.labels)
+}
+
+spec fn Piece.is_placed(self, base: Piece<T>, added: Piece<T>, edge: Edge, span: Span) -> Bool {
+  @is_overlay(base, added, if edge is :start { span.start.value() } else { span.end.value() })
+}
+
+spec fn Piece.can_fill(self, span: Span) -> Bool {
+  @entry.value() != @exit.value() or span.start.value() == span.end.value()
+}
+
+// Whether this piece holds just what `base` does, and then what `added` does when it's fitted to
+// the span.
+spec fn Piece.is_filled(self, base: Piece<T>, added: Piece<T>, span: Span) -> Bool {
+  any fitted: Piece<T> {
+    fitted.entry == span.start
+      and fitted.exit == span.end
+      and fitted.is_fitted(added)
+      and identical(@contents, base.contents + fitted.contents)
+      and identical(@labels, base.labels + fitted.labels)
+  }
+}
+
+// Whether this piece is what placing `added` on one target after another makes of `base`.
+spec fn Piece.is_placed_on_each(
+  self,
+  base: Piece<T>,
+  added: Piece<T>,
+  edge: Edge,
+  targets: [Event<Text>],
+) -> Bool {
+  last = targets.last() else return identical(self, base)
+  any earlier: Piece<T> {
+    earlier.is_placed_on_each(base, added, edge, targets[..targets.size - 1])
+      and @is_placed(earlier, added, edge, last.span)
+  }
+}
+
+// Whether this piece is what fitting `added` into one target after another makes of `base`.
+spec fn Piece.is_filled_in_each(
+  self,
+  base: Piece<T>,
+  added: Piece<T>,
+  targets: [Event<Text>],
+) -> Bool {
+  last = targets.last() else return identical(self, base)
+  any earlier: Piece<T> {
+    earlier.is_filled_in_each(base, added, targets[..targets.size - 1])
+      and @is_filled(earlier, added, last.span)
+  }
 }
