@@ -4,7 +4,7 @@
 
 pub module
 
-part sections, placing, laws, playing
+part sections, placing, laws, playing, twins
 
 must only panic explicitly
 must terminate

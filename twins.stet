@@ -1,0 +1,149 @@
+// A section is always where an event that was given the same span would be. Nothing here is
+// compiled.
+//
+// A piece's twin has the same marks, and an event in place of each section. Arranging both in the
+// same way leaves them twins, so that holds after any number of steps.
+
+part of timelines
+
+spec fn are_twins(piece: Piece<Int>, twin: Piece<Int>) -> Bool {
+  piece.entry == twin.entry and piece.exit == twin.exit and line_up(piece.labels, twin.contents)
+}
+
+spec fn line_up(labels: [Event<Text>], events: [Event<Int>]) -> Bool {
+  opaque
+  labels.size == events.size and every at, label in labels { coincide(label, events[at]) }
+}
+
+spec fn coincide(label: Event<Text>, each: Event<Int>) -> Bool {
+  label.span.start.value() == each.span.start.value()
+    and label.span.end.value() == each.span.end.value()
+    and label.is_partial() == each.is_partial()
+}
+
+pub proof fn twins_stay_twins_when_moved(
+  piece: Piece<Int>,
+  twin: Piece<Int>,
+  entry: Fraction,
+  exit: Fraction,
+  factor: Fraction,
+) {
+  require are_twins(piece, twin)
+  claim are_twins(piece.with_marks(entry, exit), twin.with_marks(entry, exit))
+  claim are_twins(piece.stretch(factor), twin.stretch(factor))
+  claim are_twins(piece.reverse(), twin.reverse())
+  claim if piece.fit(entry, exit) returns fitted { are_twins(fitted, twin.fit(entry, exit)) }
+}
+
+pub proof fn twins_stay_twins_when_combined(
+  piece: Piece<Int>,
+  twin: Piece<Int>,
+  other: Piece<Int>,
+  other_twin: Piece<Int>,
+  time: Fraction,
+) {
+  require are_twins(piece, twin), are_twins(other, other_twin)
+  claim are_twins(piece.then(other), twin.then(other_twin))
+  claim are_twins(piece.layer(other), twin.layer(other_twin))
+  claim are_twins(piece.place(other, time), twin.place(other_twin, time))
+
+  (joined, joined_twin) = (piece.then(other), twin.then(other_twin))
+  marks_agree(joined, joined_twin)
+  fraction.equal_by_value(piece.layer(other).exit, twin.layer(other_twin).exit)
+  overlays_line_up(piece, twin, other, other_twin, piece.exit.value())
+  overlays_line_up(piece, twin, other, other_twin, piece.entry.value())
+  overlays_line_up(piece, twin, other, other_twin, time.value())
+}
+
+pub proof fn twins_stay_twins_when_repeated(piece: Piece<Int>, twin: Piece<Int>, count: Int) {
+  require are_twins(piece, twin)
+  claim if piece.repeat(count) returns repeated and twin.repeat(count) returns repeated_twin {
+    are_twins(repeated, repeated_twin)
+  }
+
+  if piece.repeat(count) returns repeated and twin.repeat(count) returns repeated_twin {
+    rounds_line_up(
+      repeated.labels,
+      repeated_twin.contents,
+      piece.labels,
+      twin.contents,
+      piece.distance(),
+    )
+  }
+}
+
+pub proof fn twins_stay_twins_when_trimmed(
+  piece: Piece<Int>,
+  twin: Piece<Int>,
+  from: Fraction?,
+  to: Fraction?,
+) {
+  require are_twins(piece, twin)
+  claim if piece.trim(from, to) returns trimmed { are_twins(trimmed, twin.trim(from, to)) }
+
+  if piece.trim(from, to) returns trimmed and twin.trim(from, to) returns trimmed_twin {
+    window = event.window_of(from, to)
+    kept = piece.labels.filter(label => window.shares_time_with(label.span))
+    kept_line_up(piece.labels, twin.contents, window)
+    prove every at in 0..kept.size { coincide(trimmed.labels[at], trimmed_twin.contents[at]) } by {
+      equal_by_times(kept[at].span, twin.shown_in(window)[at].span)
+      equal_by_times(trimmed.labels[at].span, trimmed_twin.contents[at].span)
+    }
+  }
+}
+
+proof fn overlays_line_up(
+  piece: Piece<Int>,
+  twin: Piece<Int>,
+  other: Piece<Int>,
+  other_twin: Piece<Int>,
+  time: Rational,
+) {
+  require are_twins(piece, twin), are_twins(other, other_twin)
+  claim every a: Piece<Int> {
+    every b: Piece<Int> {
+      if a.is_overlay(piece, other, time) and b.is_overlay(twin, other_twin, time) {
+        line_up(a.labels, b.contents)
+      }
+    }
+  }
+}
+
+proof fn rounds_line_up(
+  labels: [Event<Text>],
+  events: [Event<Int>],
+  first_labels: [Event<Text>],
+  first_events: [Event<Int>],
+  period: Rational,
+) {
+  require line_up(first_labels, first_events), labels.size == events.size
+  require first_labels.size > 0 or labels.size == 0
+  require is_repetition(labels, first_labels, period), is_repetition(events, first_events, period)
+  claim line_up(labels, events)
+
+  if labels.size > first_labels.size {
+    last = labels.size - 1
+    rounds_line_up(labels[..last], events[..last], first_labels, first_events, period)
+  }
+}
+
+proof fn kept_line_up(labels: [Event<Text>], events: [Event<Int>], window: Window) {
+  require line_up(labels, events)
+  claim line_up(
+    labels.filter(label => window.shares_time_with(label.span)),
+    events.filter(each => window.shares_time_with(each.span)),
+  )
+
+  if labels.size > 0 {
+    last = labels.size - 1
+    kept_line_up(labels[..last], events[..last], window)
+    equal_by_times(labels[last].span, events[last].span)
+  }
+}
+
+proof fn equal_by_times(a: Span, b: Span) {
+  claim (a == b) == (a.start.value() == b.start.value() and a.end.value() == b.end.value())
+
+  fraction.equal_by_value(a.start, b.start)
+  fraction.equal_by_value(a.end, b.end)
+}
