@@ -21,18 +21,48 @@ spec fn coincide(label: Event<Text>, each: Event<Int>) -> Bool {
     and label.is_partial() == each.is_partial()
 }
 
-pub proof fn twins_stay_twins_when_moved(
+pub proof fn twins_stay_twins_when_marked(
   piece: Piece<Int>,
   twin: Piece<Int>,
   entry: Fraction,
   exit: Fraction,
-  factor: Fraction,
 ) {
   require are_twins(piece, twin)
   claim are_twins(piece.with_marks(entry, exit), twin.with_marks(entry, exit))
+}
+
+pub proof fn twins_stay_twins_when_scaled(piece: Piece<Int>, twin: Piece<Int>, factor: Fraction) {
+  require are_twins(piece, twin)
   claim are_twins(piece.stretch(factor), twin.stretch(factor))
   claim are_twins(piece.reverse(), twin.reverse())
-  claim if piece.fit(entry, exit) returns fitted { are_twins(fitted, twin.fit(entry, exit)) }
+
+  // A stretch's exit is known by its distance from the entry.
+  marks_agree(piece.stretch(factor), twin.stretch(factor))
+
+  // The two are stretched alike.
+  scaled_line_up(piece, twin, piece.entry.value(), factor.value())
+}
+
+pub proof fn twins_stay_twins_when_fitted(
+  piece: Piece<Int>,
+  twin: Piece<Int>,
+  entry: Fraction,
+  exit: Fraction,
+) {
+  require are_twins(piece, twin)
+  claim if piece.fit(entry, exit) returns fitted and twin.fit(entry, exit) returns fitted_twin {
+    are_twins(fitted, fitted_twin)
+  }
+
+  // The two have the same marks, so they need the same factor.
+  length = piece.distance()
+  gap = exit.value().minus(entry.value())
+  scaled_line_up(
+    piece,
+    twin,
+    entry.value(),
+    if length.top == 0 { rational.whole(1) } else { gap.over(length) },
+  )
 }
 
 pub proof fn twins_stay_twins_when_combined(
@@ -88,6 +118,17 @@ pub proof fn twins_stay_twins_when_trimmed(
     prove every at in 0..kept.size { coincide(trimmed.labels[at], trimmed_twin.contents[at]) } by {
       equal_by_times(kept[at].span, twin.shown_in(window)[at].span)
       equal_by_times(trimmed.labels[at].span, trimmed_twin.contents[at].span)
+    }
+  }
+}
+
+proof fn scaled_line_up(piece: Piece<Int>, twin: Piece<Int>, time: Rational, factor: Rational) {
+  require are_twins(piece, twin)
+  claim every a: Piece<Int> {
+    every b: Piece<Int> {
+      if a.is_scaled(piece, time, factor) and b.is_scaled(twin, time, factor) {
+        line_up(a.labels, b.contents)
+      }
     }
   }
 }
