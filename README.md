@@ -161,7 +161,7 @@ A tempo that changes on every note makes times with thousands of digits. Combini
 - Arithmetic on times, and comparing them, are exact.
 - A new event or piece, including a `single` or a `rest`, has just the values, times and marks that it was given. A new piece changes nothing of an event but its span in the piece, which becomes its span. An event or a `single` is refused exactly when it would end before it starts.
 - Joining moves the second piece's entry onto the first one's exit, and the distances between marks add exactly.
-- Joining is associative: `a.then(b).then(c) == a.then(b.then(c))`.
+- Joining is associative: `a.then(b).then(c) == a.then(b.then(c))`, sections included.
 - Joining, layering, repeating, stretching, reversing and fitting keep every event, with its value and whether it's partial, and put it at the time described above. `events()` lists each event once.
 - A trim or a window has each event that shares some time with it, cut to exactly that time, and no others. An event is marked as partial exactly when that shortened it, or it was partial already.
 - `events()` goes by start, and events that start together come in the order that they were put in, however long the list is. A window has its events in the order that `events()` has them. This has one condition, which is given below.
@@ -169,16 +169,20 @@ A tempo that changes on every note makes times with thousands of digits. Combini
 - An event's span lies within its span in the piece, and that lies within its whole span.
 - If windows follow each other and cover all of a piece's events, the player's two tests above start each event exactly once and stop it exactly once, at the times that `events()` gives, and do so for nothing else. It doesn't matter where the edges are.
 - Fitting lands the marks on the given times, and is refused exactly when the piece has no length and the two times differ.
+- A new piece has no sections. Naming adds just the one that was asked for, changes no mark, event or other section, and is refused exactly when it would end before it starts.
+- Setting the marks, joining, layering, repeating, stretching, reversing, fitting, trimming and `place` leave each section exactly where an event with the same span would be, and partial or removed exactly when that would be. It keeps its name.
+- `sections()` lists each section once, in the order that `events()` would. `section(name, number)` is that one of those with the name in that list, and is refused exactly when there's no such one. The order has the same condition as that of events.
+- Placing and fitting into a piece keep its marks, events and sections as they were. After those, they add just the other piece's events and sections, moved or fitted as described above. An `_every` call does that once for each section that had the name, in the list's order. They're refused exactly when there's no such section, or a fit would be refused.
 - No call loops forever.
 
 ### Where the proofs stop
 - They don't rule out running out of memory or stack, and the claims about results only cover calls that return. They assume the claims of std and `big`.
-- The order is proved on the condition that comparing any two of the piece's starts would return. That's proved too if their numerators and denominators are less than 2^63 away from 0. With larger terms, it's proved that a comparison can only fail to return by running out of stack or memory.
-- They're checked for events that hold an Int, and the code never looks at an event's value.
+- The order is proved on the condition that comparing any two starts of the piece's events, or of its sections, would return. That's proved too if their numerators and denominators are less than 2^63 away from 0. With larger terms, it's proved that a comparison can only fail to return by running out of stack or memory.
+- They're checked for pieces whose events hold an Int, and the code never looks at those values.
 
 ### What's only tested or checked
-- `to_float`, printing, the details that a refusal carries, and which events are equal are only tested. A script runs this page's programs, and compares what they print.
-- The times under Cost were measured by hand. A script takes a million events through each operation, but would only notice a very large slowdown. Others check that combining a long time with a short one stays cheap, and that a repeat that can't fit stops at once.
+- `to_float`, printing, the details that a refusal carries, and which events, sections and pieces are equal are only tested. A script runs this page's programs, and compares what they print.
+- The times under Cost were measured by hand. A script takes a million events through each operation, but would only notice a very large slowdown. Others fill a song of 100,000 bars, and check that combining a long time with a short one stays cheap, and that a repeat or an `_every` call that can't fit stops at once.
 - `Fraction(n, 0)` is checked at run time, and panics. For a denominator that comes from outside, use `Fraction(n).div(Fraction(d))`, which returns none for 0.
 
-The tests also compare generated arrangements with a plain model, and check the order of long lists and of times with large terms.
+The tests also compare generated arrangements, with their sections, to a plain model, and check the order of long lists and of times with large terms.

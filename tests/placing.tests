@@ -114,3 +114,13 @@ test "a request for every section is refused if there are none, or if any one fi
   expect song().fit_in_every(fill(), "bridge") fails NoSection { name: "bridge", count: 0 }
   expect song_with_xs().fit_in_every(bang(), "x") fails NoLength { .. }
 }
+
+test "if several fits would be refused, the refusal is for the first in the list" {
+  piece = song_with_xs().with_section("x", Fraction(-7), Fraction(0))
+  _ = piece.fit_in_every(bang(), "x") catch NoLength(refusal) {
+    expect refusal.gap == Fraction(7)
+    return
+  }
+
+  panic("the fits weren't refused")
+}
