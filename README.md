@@ -151,7 +151,7 @@ A piece keeps all its events in memory, including each repeat, at about 110 byte
 
 `song = song.then(bar)` only takes time for the bar's events, while a window looks at every event of the piece. With a million events, a window takes up to 40 ms, or 80 ms if it cuts them all, and the other calls up to 0.4 s. They take up to 1.5 s with times as fine as nanoseconds, whose products outgrow 64 bits.
 
-A section takes about 140 bytes if its name is short, and a piece without any takes 24 bytes for their list. Naming and `place` only take time for what they add. Picking a section looks at all of them, which takes 10 to 120 ms for a million, so to fill many, use an `_every` call, or loop over `sections()` with `place`. Fitting two events into each of a million bars takes under 0.5 s. An `_every` call that the system has no room for stops the program at once, as a repeat does.
+A section takes about 140 bytes if its name is short, and a piece without any takes 24 bytes for their list. Naming and `place` only take time for what they add. Picking a section looks at all of them, which takes 10 to 150 ms for a million, so to fill many, use an `_every` call, or loop over `sections()` with `place`. Fitting two events into each of a million bars takes under 0.5 s. An `_every` call that the system has no room for stops the program at once, as a repeat does.
 
 An event that a window has cut keeps its span in the piece in an allocation of its own. So code that claims `never allocates` has to borrow an event, as `read Event<T>`, and can't copy it.
 
