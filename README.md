@@ -38,6 +38,7 @@ Each call that arranges a piece returns a new one.
 | `then(next)` | Moves `next` so that its entry is on this piece's exit, and joins them. |
 | `layer(other)` | Moves `other` so that the entries meet. The exit is the later of the two. |
 | `repeat(count)` | Joins `count` copies. It fails with `BadCount` below 1, or past 2^48 events or sections. Memory runs out well before that (see Cost). |
+| `loop(length)` | Repeats the piece for that long, and lets what has started ring on. It fails with `BadLoop` (see Looping). |
 | `stretch(factor)` | Multiplies every distance from the entry. |
 | `reverse()` | Plays the piece backward between the same marks. |
 | `fit(entry, exit)`, `fit_to(other)` | Move and stretch the piece so that its marks land on two times, or on the marks of `other`. They fail with `NoLength` if that would stretch a piece that has no length. |
@@ -50,6 +51,41 @@ An event has a `value` and a `span`, with a `start` and an `end`. If a window or
 `span_in_piece()` is where an event starts and ends in the piece that it was read from: after any trims, and before a window cut it. So it's the span that the event has in `events()`. Events that differ in it aren't equal. A new piece that's made from a window's events holds them as if they had been trimmed, in the order that they're given.
 
 Times are made with `Fraction(3, 4)` or `Fraction(2)`, in any unit that you like, and can grow to any size. They have `==`, `is_less_than`, `min`, `max`, `add`, `sub`, `neg`, `mul`, `div`, `numerator`, `denominator` and `to_float`.
+
+## Looping
+`loop(length)` keeps the entry, and puts the exit `length` after it. There's a copy of the piece for each round that enters before that exit, placed and put in as in a repeat. An event or a section that would start at the exit or later is left out, even in the first round. The rest keep their whole length, so nothing is made partial.
+
+```stet
+import local/timelines { Event, Fraction, Piece }
+
+fn main() {
+  groove = Piece(Fraction(0), Fraction(4), [
+    Event<Text>("pickup", Fraction(-1, 2), Fraction(0)),
+    Event<Text>.instant("kick", Fraction(0)),
+    Event<Text>("cymbal", Fraction(1), Fraction(5)),
+    Event<Text>.instant("snare", Fraction(2)),
+  ])
+
+  // The second cymbal rings on past the exit, and the second snare never comes.
+  for event in groove.loop(Fraction(6)).events() { Console.print("{event.value} {event.span}") }
+}
+```
+```
+pickup -1/2..0
+kick 0
+cymbal 1..5
+snare 2
+pickup 7/2..4
+kick 4
+cymbal 5..9
+```
+A refusal is the first of these cases of `BadLoop` that applies.
+
+| Case | When |
+|-|-|
+| `:length_not_positive` | The length is 0 or less. |
+| `:exit_not_after_entry` | The piece's exit is at or before its entry. |
+| `:too_many_rounds` | `repeat` would refuse that many rounds, or their count doesn't fit in an Int. |
 
 ## Sections
 A *section* is a named span of a piece, such as a chorus. It goes wherever an event with that span would, so you can find it after any arranging, and put another piece there.

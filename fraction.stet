@@ -148,6 +148,11 @@ pub fn Fraction.max(self, other: Fraction) -> Fraction {
   if @is_less_than(other) { other } else { self }
 }
 
+// Rounds up to a whole number, or returns none if that doesn't fit in an Int.
+internal fn Fraction.ceiling(self) -> Int? {
+  (@numerator().div_rounded(@denominator(), :ceiling) else never).to_int()
+}
+
 // Returns the nearest float, or none if the number is too large for one.
 pub fn Fraction.to_float(self) -> F64? { @numerator().divide_to_float(@denominator()) }
 

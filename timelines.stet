@@ -4,7 +4,7 @@
 
 pub module
 
-part sections, placing, laws, playing, twins
+part sections, placing, looping, laws, playing, twins
 
 must only panic explicitly
 must terminate
