@@ -22,6 +22,9 @@ type Length = Int where 0 <= it <= 6
 type Count = Int where 1 <= it <= 3
 type Notes = List<(Thirds, Length)> where it.size <= 4
 
+// A loop's length is in thirds of a round, so that even a very short piece needs few rounds.
+type Rounds = Int where -1 <= it <= 9
+
 // There are few names for sections, so that they're often shared.
 type Name = Int where 0 <= it <= 1
 type Sections = List<(Name, Thirds, Length)> where it.size <= 3
@@ -39,6 +42,7 @@ type Step =
   | layer_onto(Sketch)
   | mark(Thirds, Thirds)
   | repeat(Count)
+  | loop_for(Rounds)
   | stretch(Thirds)
   | stretch_slightly
   | reverse
@@ -134,6 +138,18 @@ fn Model.joined(self, next: Model) -> Model {
 fn Model.layered(self, other: Model) -> Model {
   moved = other.entering_at(@entry)
   Model { ..@holding(moved), exit: if is_before(@exit, moved.exit) { moved.exit } else { @exit } }
+}
+
+fn Model.looped(self, length: Integer) -> Model {
+  exit = @entry.add(length)
+  var looped = Model { ..self, exit, notes: [], sections: [] }, round = self
+  while is_before(round.entry, exit) {
+    looped.notes.append(round.notes.filter(note => is_before(note.start, exit)))
+    looped.sections.append(round.sections.filter(section => is_before(section.start, exit)))
+    round = round.entering_at(round.exit)
+  }
+
+  looped
 }
 
 fn Model.stretched(self, top: Integer, bottom: Integer) -> Model {
@@ -295,6 +311,23 @@ fn check_picks(piece: Piece<Int>, model: Model, name: Name) {
   panic("a section past the last was picked")
 }
 
+// `length` and `length_in_ticks` are the same length.
+fn take_loop(
+  length: Fraction,
+  length_in_ticks: Integer,
+  edit piece: Piece<Int>,
+  edit model: Model,
+) {
+  if length_in_ticks.sign() <= 0 {
+    expect piece.loop(length) fails :length_not_positive
+  } else if not is_before(model.entry, model.exit) {
+    expect piece.loop(length) fails :exit_not_after_entry
+  } else {
+    piece = piece.loop(length)
+    model = model.looped(length_in_ticks)
+  }
+}
+
 fn take_step(step: Step, name: Int, edit piece: Piece<Int>, edit model: Model) {
   match step {
     :join(next) => {
@@ -331,6 +364,14 @@ fn take_step(step: Step, name: Int, edit piece: Piece<Int>, edit model: Model) {
       piece = piece.repeat(count)
       once = model
       for _ in 1..count { model = model.joined(once) }
+    }
+    :loop_for(rounds) => {
+      // With ticks three times as fine, a third of a round takes as many as a round did.
+      length = piece.length().max(piece.length().neg()).mul(thirds(rounds))
+      length_in_ticks = model.exit.sub(model.entry).abs().mul_int(rounds)
+      model = model.retimed(tick => tick.mul_int(3))
+      model.ticks_per_unit = model.ticks_per_unit.mul_int(3)
+      take_loop(length, length_in_ticks, edit piece, edit model)
     }
     :stretch(factor) => {
       piece = piece.stretch(thirds(factor))
@@ -445,6 +486,20 @@ test "any arrangement, and any window of it, agree with the model" (
     expect listed.trimmed(from, to)
       .lists(piece.window(thirds(from), thirds(to)), listed.meeting(from, to))
   }
+}
+
+test "a loop of any length agrees with the model, even if the piece has been trimmed" (
+  sketch: Sketch,
+  from: Thirds?,
+) {
+  var piece = sketch.piece(0).trim(from.map(count => thirds(count)))
+  var model = sketch.model(0, Integer.from_int(3)).trimmed(from, none)
+  length = each(-1..=14)
+  take_loop(thirds(length), Integer.from_int(length), edit piece, edit model)
+  expect model.is_at(model.entry, piece.entry) and model.is_at(model.exit, piece.exit)
+
+  listed = model.ordered()
+  expect listed.lists(piece.events(), listed.notes) and listed.lists_sections(piece.sections())
 }
 
 test "it doesn't matter how joins are grouped, sections included" (
