@@ -19,6 +19,7 @@ fn main() {
   endless = match call {
     "events" => note.repeat(100_000_000_000_000)
     "sections" => bar.repeat(100_000_000_000_000)
+    "loop" => note.loop(Fraction(100_000_000_000_000))
     "place" => bar.repeat(300_000).place_at_every(bar.repeat(300_000), :end, "bar")
     "fit" => bar.repeat(300_000).fit_in_every(note.repeat(300_000), "bar")
     "refused" => {
@@ -36,6 +37,7 @@ fn main() {
 REPORTS = {
     "events": ["ran out of memory", "Piece.repeat"],
     "sections": ["ran out of memory", "Piece.repeat"],
+    "loop": ["ran out of memory", "Piece.repeat"],
     "place": ["ran out of memory", "Piece.make_room"],
     "fit": ["ran out of memory", "Piece.make_room"],
     "refused": ["a piece that has no length"],
