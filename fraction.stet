@@ -150,6 +150,9 @@ pub fn Fraction.max(self, other: Fraction) -> Fraction {
 
 // Rounds up to a whole number, or returns none if that doesn't fit in an Int.
 internal fn Fraction.ceiling(self) -> Int? {
+  claim (result is not none) == (Int.min_value() <= @value().ceiling() <= Int.max_value())
+  claim if result is some(whole) { whole == @value().ceiling() }
+
   (@numerator().div_rounded(@denominator(), :ceiling) else never).to_int()
 }
 

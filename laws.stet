@@ -113,6 +113,26 @@ pub proof fn picking_follows_the_list(piece: Piece<Int>, name: Str, number: Int)
   }
 }
 
+// A loop has just the rounds that enter before its exit. `earlier` is how many come before one.
+pub proof fn a_loop_has_the_rounds_that_enter_in_time(
+  piece: Piece<Int>,
+  length: Fraction,
+  earlier: Int,
+) {
+  spec entry = piece.entry.value().plus(piece.distance().times(rational.whole(earlier)))
+  claim if piece.loop(length) returns looped {
+    (earlier < piece.rounds_in(length)) == entry.is_below(looped.exit.value())
+  }
+
+  if piece.loop(length) returns looped {
+    offset = piece.distance().times(rational.whole(earlier))
+    rational.difference_is_positive(piece.exit.value(), piece.entry.value())
+    rational.ceiling_counts_multiples(length.value(), piece.distance(), earlier)
+    rational.minus_undoes_plus(piece.entry.value(), looped.exit.value())
+    rational.plus_keeps_order(offset, length.value(), piece.entry.value())
+  }
+}
+
 proof fn filter_keeps_describing(sections: [Section], labels: [Event<Text>], name: Str) {
   require describe(sections, labels)
   claim describe(

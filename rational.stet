@@ -75,6 +75,15 @@ pub spec fn Rational.max(self, other: Rational) -> Rational {
   if @is_below(other) { other } else { self }
 }
 
+// The least whole number that isn't below this one.
+pub spec fn Rational.ceiling(self) -> Int {
+  opaque
+
+  claim (result - 1) * @bottom < @top <= result * @bottom
+
+  if @top > 0 { (@top - 1) / @bottom + 1 } else { -(-@top / @bottom) }
+}
+
 pub spec fn gcd(a: Int, b: Int) -> Int {
   require a >= 0, b >= 0
   decreases b
@@ -348,6 +357,18 @@ pub proof fn difference_is_zero(a: Rational, b: Rational) {
   if a.minus(b).top == 0 { equal_by_cross_product(a.minus(b), whole(0)) }
 }
 
+pub proof fn difference_is_positive(a: Rational, b: Rational) {
+  claim (a.minus(b).top > 0) == b.is_below(a)
+
+  plus_keeps_order(b, a, b.negated())
+  plus_zero(b)
+}
+
+pub proof fn quotient_is_positive(a: Rational, divisor: Rational) {
+  require a.top > 0, divisor.top > 0
+  claim a.over(divisor).top > 0
+}
+
 pub proof fn times_one(a: Rational) { claim a.times(whole(1)) == a }
 
 pub proof fn times_undoes_over(a: Rational, b: Rational) {
@@ -412,6 +433,20 @@ pub proof fn scaling_keeps_or_turns_order(
   // Adding `to` then changes neither order.
   plus_keeps_order(x, y, to)
   plus_keeps_order(y, x, to)
+}
+
+// Rounding a quotient up counts the multiples of the divisor, from 0, that are below the number.
+pub proof fn ceiling_counts_multiples(a: Rational, divisor: Rational, count: Int) {
+  require divisor.top > 0
+  claim (count < a.over(divisor).ceiling()) == divisor.times(whole(count)).is_below(a)
+
+  (top, bottom) = (a.top * divisor.bottom, a.bottom * divisor.top)
+  own_ratio(a)
+  own_ratio(whole(count))
+  prove a.over(divisor) == ratio(top, bottom)
+  order_of_ratios(count, 1, top, bottom)
+  order_of_ratios(divisor.top * count, divisor.bottom, a.top, a.bottom)
+  prove (count < a.over(divisor).ceiling()) == whole(count).is_below(a.over(divisor))
 }
 
 // The school rules hold for ratios that aren't in lowest terms, which turns each law above into one
