@@ -133,6 +133,84 @@ pub proof fn a_loop_has_the_rounds_that_enter_in_time(
   }
 }
 
+// A cymbal is never chopped off, and nothing new starts once the next piece has taken over.
+pub proof fn a_loop_cuts_nothing_and_starts_nothing_late(piece: Piece<Int>, length: Fraction) {
+  claim if piece.loop(length) returns looped {
+    every each in looped.contents {
+      each.span.start.value().is_below(looped.exit.value()) and is_copy_of_one(each, piece.contents)
+    }
+  }
+
+  if piece.loop(length) returns looped {
+    repeated = piece.repeat(piece.rounds_in(length))
+    prove every at in 0..repeated.contents.size {
+      is_copy_of_one(repeated.contents[at], piece.contents)
+    } by {
+      rounds_are_copies(repeated.contents, piece.contents, piece.distance(), at)
+    }
+
+    just_what_starts_before(repeated.contents, looped.exit.value())
+  }
+}
+
+// However short a loop is, it has all of the piece's events that start before it ends.
+pub proof fn a_loop_loses_nothing_that_starts_in_time(piece: Piece<Int>, length: Fraction) {
+  claim if piece.loop(length) returns looped {
+    every each in piece.contents {
+      if each.span.start.value().is_below(looped.exit.value()) { looped.contents.has(each) }
+    }
+  }
+
+  if piece.loop(length) returns looped {
+    repeated = piece.repeat(piece.rounds_in(length))
+    prove every at, each in piece.contents { identical(each, repeated.contents[at]) }
+    just_what_starts_before(repeated.contents, looped.exit.value())
+  }
+}
+
+// Whether the event is one of those, moved as a whole.
+spec fn is_copy_of_one(each: Event<Int>, originals: [Event<Int>]) -> Bool {
+  any original in originals {
+    any offset: Rational { each.is_shifted(original, offset) }
+  }
+}
+
+proof fn just_what_starts_before(events: [Event<Int>], time: Rational) {
+  spec kept = starting_before(events, time)
+  claim every each in kept { each.span.start.value().is_below(time) and events.has(each) }
+  claim every each in events {
+    if each.span.start.value().is_below(time) { kept.has(each) }
+  }
+}
+
+proof fn rounds_are_copies(events: [Event<Int>], first: [Event<Int>], period: Rational, at: Int) {
+  require is_repetition(events, first, period), first.size > 0, 0 <= at < events.size
+  require every each in first { each.is_as_listed() }
+  claim is_copy_of_one(events[at], first)
+  decreases at
+
+  if at < first.size {
+    each = first[at]
+    rational.plus_zero(each.span.start.value())
+    rational.plus_zero(each.span.end.value())
+    rational.plus_zero(each.whole().start.value())
+    rational.plus_zero(each.whole().end.value())
+    prove each.is_shifted(each, rational.whole(0))
+  } else {
+    earlier = events[at - first.size]
+    rounds_are_copies(events, first, period, at - first.size)
+    prove every original in first {
+      every offset: Rational {
+        if earlier.is_shifted(original, offset) {
+          events[at].is_shifted(original, offset.plus(period))
+        }
+      }
+    } by {
+      event.shifts_add(original, earlier, events[at], offset, period)
+    }
+  }
+}
+
 proof fn filter_keeps_describing(sections: [Section], labels: [Event<Text>], name: Str) {
   require describe(sections, labels)
   claim describe(

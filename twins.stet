@@ -102,6 +102,20 @@ pub proof fn twins_stay_twins_when_repeated(piece: Piece<Int>, twin: Piece<Int>,
   }
 }
 
+pub proof fn twins_stay_twins_when_looped(piece: Piece<Int>, twin: Piece<Int>, length: Fraction) {
+  require are_twins(piece, twin)
+  claim if piece.loop(length) returns looped and twin.loop(length) returns looped_twin {
+    are_twins(looped, looped_twin)
+  }
+
+  if piece.loop(length) returns looped and twin.loop(length) returns looped_twin {
+    rounds = piece.rounds_in(length)
+    marks_agree(looped, looped_twin)
+    twins_stay_twins_when_repeated(piece, twin, rounds)
+    starts_line_up(piece.repeat(rounds).labels, twin.repeat(rounds).contents, looped.exit.value())
+  }
+}
+
 pub proof fn twins_stay_twins_when_trimmed(
   piece: Piece<Int>,
   twin: Piece<Int>,
@@ -179,6 +193,16 @@ proof fn kept_line_up(labels: [Event<Text>], events: [Event<Int>], window: Windo
     last = labels.size - 1
     kept_line_up(labels[..last], events[..last], window)
     equal_by_times(labels[last].span, events[last].span)
+  }
+}
+
+proof fn starts_line_up(labels: [Event<Text>], events: [Event<Int>], time: Rational) {
+  require line_up(labels, events)
+  claim line_up(starting_before(labels, time), starting_before(events, time))
+
+  if labels.size > 0 {
+    last = labels.size - 1
+    starts_line_up(labels[..last], events[..last], time)
   }
 }
 
