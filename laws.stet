@@ -126,7 +126,6 @@ pub proof fn a_loop_has_the_rounds_that_enter_in_time(
 
   if piece.loop(length) returns looped {
     offset = piece.distance().times(rational.whole(earlier))
-    rational.difference_is_positive(piece.exit.value(), piece.entry.value())
     rational.ceiling_counts_multiples(length.value(), piece.distance(), earlier)
     rational.minus_undoes_plus(piece.entry.value(), looped.exit.value())
     rational.plus_keeps_order(offset, length.value(), piece.entry.value())
@@ -163,7 +162,6 @@ pub proof fn a_loop_loses_nothing_that_starts_in_time(piece: Piece<Int>, length:
 
   if piece.loop(length) returns looped {
     repeated = piece.repeat(piece.rounds_in(length))
-    prove every at, each in piece.contents { identical(each, repeated.contents[at]) }
     just_what_starts_before(repeated.contents, looped.exit.value())
   }
 }
@@ -190,12 +188,8 @@ proof fn rounds_are_copies(events: [Event<Int>], first: [Event<Int>], period: Ra
   decreases at
 
   if at < first.size {
-    each = first[at]
-    rational.plus_zero(each.span.start.value())
-    rational.plus_zero(each.span.end.value())
-    rational.plus_zero(each.whole().start.value())
-    rational.plus_zero(each.whole().end.value())
-    prove each.is_shifted(each, rational.whole(0))
+    // An event of the first round is itself, moved by 0.
+    rational.plus_zero(first[at].span.start.value())
   } else {
     earlier = events[at - first.size]
     rounds_are_copies(events, first, period, at - first.size)

@@ -359,9 +359,6 @@ pub proof fn difference_is_zero(a: Rational, b: Rational) {
 
 pub proof fn difference_is_positive(a: Rational, b: Rational) {
   claim (a.minus(b).top > 0) == b.is_below(a)
-
-  plus_keeps_order(b, a, b.negated())
-  plus_zero(b)
 }
 
 pub proof fn quotient_is_positive(a: Rational, divisor: Rational) {
@@ -440,10 +437,9 @@ pub proof fn ceiling_counts_multiples(a: Rational, divisor: Rational, count: Int
   require divisor.top > 0
   claim (count < a.over(divisor).ceiling()) == divisor.times(whole(count)).is_below(a)
 
+  // These are the quotient's terms.
   (top, bottom) = (a.top * divisor.bottom, a.bottom * divisor.top)
-  own_ratio(a)
   own_ratio(whole(count))
-  prove a.over(divisor) == ratio(top, bottom)
   order_of_ratios(count, 1, top, bottom)
   order_of_ratios(divisor.top * count, divisor.bottom, a.top, a.bottom)
   prove (count < a.over(divisor).ceiling()) == whole(count).is_below(a.over(divisor))
