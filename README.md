@@ -53,7 +53,7 @@ An event has a `value` and a `span`, with a `start` and an `end`. If a window or
 Times are made with `Fraction(3, 4)` or `Fraction(2)`, in any unit that you like, and can grow to any size. They have `==`, `is_less_than`, `min`, `max`, `add`, `sub`, `neg`, `mul`, `div`, `numerator`, `denominator` and `to_float`.
 
 ## Looping
-`loop(length)` keeps the entry, and puts the exit `length` after it. There's a copy of the piece for each round that enters before that exit, placed and put in as in a repeat. An event or a section that would start at the exit or later is left out, even in the first round. The rest keep their whole length, so nothing is made partial.
+`loop(length)` keeps the entry, and puts the exit `length` after it. There's a copy of the piece for each round that enters before that exit, placed and put in as in a repeat. An event or a section that would start at the exit or later is left out, even in the first round. The others aren't cut, so they may go on past the exit, and none is made partial.
 
 ```stet
 import local/timelines { Event, Fraction, Piece }
@@ -185,6 +185,8 @@ A window goes event by event, so a stop may be listed before another event's ear
 ## Cost
 A piece keeps all its events in memory, including each repeat, at about 110 bytes each. A repeat whose list the system has no room for stops the program at once, as out of memory, so limit a count that comes from outside.
 
+A loop takes the memory of the repeat that covers it, even for the events that it leaves out, and stops the program in the same way, so limit a length that comes from outside too. It takes about a quarter longer than that repeat, or 25 ms for a million events. It compares each start with the exit, which can take several times as long as the repeat if the exit's terms outgrow 64 bits, though still no longer than a trim there.
+
 `song = song.then(bar)` only takes time for the bar's events, while a window looks at every event of the piece. With a million events, a window takes up to 40 ms, or 80 ms if it cuts them all, and the other calls up to 0.4 s. They take up to 1.5 s with times as fine as nanoseconds, whose products outgrow 64 bits.
 
 A section takes about 140 bytes if its name is short, and a piece without any takes 24 bytes for their list. Naming and `place` only take time for what they add. Picking a section looks at all of them, which takes 10 to 150 ms for a million, so to fill many, use an `_every` call, or loop over `sections()` with `place`. Fitting two events into each of a million bars takes under 0.5 s. An `_every` call that the system has no room for stops the program at once, as a repeat does.
@@ -199,6 +201,7 @@ A tempo that changes on every note makes times with thousands of digits. Combini
 - Joining moves the second piece's entry onto the first one's exit, and the distances between marks add exactly.
 - Joining is associative: `a.then(b).then(c) == a.then(b.then(c))`, sections included.
 - Joining, layering, repeating, stretching, reversing and fitting keep every event, with its value and whether it's partial, and put it at the time described above. `events()` lists each event once.
+- A loop keeps the entry, and its marks are exactly as far apart as was asked. It has just the rounds that enter before its exit. Its events and sections are those of repeating that many times that start before the exit, unchanged and put in in the same order. So it cuts nothing short, and makes nothing partial. It's refused exactly as the table under Looping says, with that case.
 - A trim or a window has each event that shares some time with it, cut to exactly that time, and no others. An event is marked as partial exactly when that shortened it, or it was partial already.
 - `events()` goes by start, and events that start together come in the order that they were put in, however long the list is. A window has its events in the order that `events()` has them. This has one condition, which is given below.
 - An event's span in the piece is its span if it's new or in `events()`. In a window, it's the span that the event has in `events()`.
@@ -206,7 +209,7 @@ A tempo that changes on every note makes times with thousands of digits. Combini
 - If windows follow each other and cover all of a piece's events, the player's two tests above start each event exactly once and stop it exactly once, at the times that `events()` gives, and do so for nothing else. It doesn't matter where the edges are.
 - Fitting lands the marks on the given times, and is refused exactly when the piece has no length and the two times differ.
 - A new piece has no sections. Naming adds just the one that was asked for, changes no mark, event or other section, and is refused exactly when it would end before it starts.
-- Setting the marks, joining, layering, repeating, stretching, reversing, fitting, trimming and `place` leave each section exactly where an event with the same span would be, and partial or removed exactly when that would be. It keeps its name.
+- Setting the marks, joining, layering, repeating, looping, stretching, reversing, fitting, trimming and `place` leave each section exactly where an event with the same span would be, and partial or removed exactly when that would be. It keeps its name.
 - `sections()` lists each section once, in the order that `events()` would. `section(name, number)` is that one of those with the name in that list, and is refused exactly when there's no such one. The order has the same condition as that of events.
 - Placing and fitting into a piece keep its marks, events and sections as they were. After those, they add just the other piece's events and sections, moved or fitted as described above. An `_every` call does that once for each section that had the name, in the list's order. They're refused exactly when there's no such section, or a fit would be refused.
 - No call loops forever.
@@ -217,8 +220,8 @@ A tempo that changes on every note makes times with thousands of digits. Combini
 - They're checked for pieces whose events hold an Int, and the code never looks at those values.
 
 ### What's only tested or checked
-- `to_float`, printing, the details that a refusal carries, and which events, sections and pieces are equal are only tested. A script runs this page's programs, and compares what they print.
-- The times under Cost were measured by hand. A script takes a million events through each operation, but would only notice a very large slowdown. Others fill a song of 100,000 bars, and check that combining a long time with a short one stays cheap, and that a repeat or an `_every` call that can't fit stops at once.
+- `to_float`, printing, the details that a refusal carries (other than a loop's case), and which events, sections and pieces are equal are only tested. A script runs this page's programs, and compares what they print.
+- The times under Cost were measured by hand. A script takes a million events through each operation, but would only notice a very large slowdown. Others fill a song of 100,000 bars, and check that a long loop takes under four times as long as its repeat, that combining a long time with a short one stays cheap, and that a repeat, a loop or an `_every` call that can't fit stops at once.
 - `Fraction(n, 0)` is checked at run time, and panics. For a denominator that comes from outside, use `Fraction(n).div(Fraction(d))`, which returns none for 0.
 
 The tests also compare generated arrangements, with their sections, to a plain model, and check the order of long lists and of times with large terms.
