@@ -196,31 +196,45 @@ An event that a window has cut keeps its span in the piece in an allocation of i
 A tempo that changes on every note makes times with thousands of digits. Combining such a time with a short one takes time in proportion to its digits, and with another long one, to their square. So 4,000 notes that speed up evenly take 30 ms to join, but 1 to 2 s to reverse or fit. If each note is 99/100 of the last, joining 2,000 takes 1.5 s. Those slow cases take about seven times as long for twice the notes.
 
 ## What's proved
+**Times and new pieces**
 - Arithmetic on times, and comparing them, are exact.
-- A new event or piece, including a `single` or a `rest`, has just the values, times and marks that it was given. A new piece changes nothing of an event but its span in the piece, which becomes its span. An event or a `single` is refused exactly when it would end before it starts.
+- A new event or piece has just the values, times and marks that it was given, and a new piece has no sections. If it's made from a window's events, it holds them as if they had been trimmed.
+- An event or a `single` is refused exactly when it would end before it starts.
+
+**Arranging**
 - Joining moves the second piece's entry onto the first one's exit, and the distances between marks add exactly.
-- Joining is associative: `a.then(b).then(c) == a.then(b.then(c))`, sections included.
-- Joining, layering, repeating, stretching, reversing and fitting keep every event, with its value and whether it's partial, and put it at the time described above. `events()` lists each event once.
-- A loop keeps the entry, and its marks are exactly as far apart as was asked. It has just the rounds that enter before its exit. Its events and sections are those of repeating that many times that start before the exit, unchanged and put in in the same order. So it cuts nothing short, and makes nothing partial. It's refused exactly as the table under Looping says, with that case.
-- A trim or a window has each event that shares some time with it, cut to exactly that time, and no others. An event is marked as partial exactly when that shortened it, or it was partial already.
-- `events()` goes by start, and events that start together come in the order that they were put in, however long the list is. A window has its events in the order that `events()` has them. This has one condition, which is given below.
-- An event's span in the piece is its span if it's new or in `events()`. In a window, it's the span that the event has in `events()`.
-- An event's span lies within its span in the piece, and that lies within its whole span.
-- If windows follow each other and cover all of a piece's events, the player's two tests above start each event exactly once and stop it exactly once, at the times that `events()` gives, and do so for nothing else. It doesn't matter where the edges are.
-- Fitting lands the marks on the given times, and is refused exactly when the piece has no length and the two times differ.
-- A new piece has no sections. Naming adds just the one that was asked for, changes no mark, event or other section, and is refused exactly when it would end before it starts.
-- Setting the marks, joining, layering, repeating, looping, stretching, reversing, fitting, trimming and `place` leave each section exactly where an event with the same span would be, and partial or removed exactly when that would be. It keeps its name.
-- `sections()` lists each section once, in the order that `events()` would. `section(name, number)` is that one of those with the name in that list, and is refused exactly when there's no such one. The order has the same condition as that of events.
-- Placing and fitting into a piece keep its marks, events and sections as they were. After those, they add just the other piece's events and sections, moved or fitted as described above. An `_every` call does that once for each section that had the name, in the list's order. They're refused exactly when there's no such section, or a fit would be refused.
-- No call loops forever.
+- It doesn't matter how joins are grouped: `a.then(b).then(c) == a.then(b.then(c))`, sections included.
+- Joining, layering, repeating, stretching, reversing and fitting keep every event, and put it where the table under Calls says. They don't change its value, or whether it's partial.
+- Fitting lands the marks on the given times. It's refused exactly when the piece has no length and the two times differ.
+- A loop keeps the entry, and its marks are exactly as far apart as was asked.
+- A loop is a repeat of just the rounds that enter before its exit, less the events and sections that would start there or later. Nothing else changes, so it cuts nothing short and makes nothing partial.
+- A loop is refused exactly when the table under Looping says, and with that case.
+
+**Listing and cutting**
+- `events()` lists each event once, by start. Those that start together come in the order that they were put in. A window keeps that order.
+- A trim or a window has each event that shares some time with it, cut to exactly that time, and no others. An event is partial exactly when that shortened it, or it was partial already.
+- An event's `span_in_piece()` is the span that it has in `events()`, even in a window that cut it. Its `span` lies within that, which lies within its `whole()`.
+- The player under "Playing one window at a time" starts and stops each event exactly once, at the times that `events()` gives, and plays nothing else. The windows can be of any size, but have to follow each other and cover every event. An instant at the very end of the last window isn't covered.
+
+**Sections and placing**
+- Naming adds just the section that was asked for, and changes nothing else. It's refused exactly when the section would end before it starts.
+- However a piece is arranged, a section keeps its name, and goes exactly where an event with the same span would. It's made partial, or removed, exactly when that event would be.
+- `sections()` lists each section once, in the order that events would have.
+- `section(name, number)` counts through that list's sections of that name, and is refused exactly when there's no such one.
+- Placing and fitting into a piece leave its marks, events and sections as they were, and add just the other piece's events and sections, where the table under Sections says. An `_every` call does that once for each section that had the name, in the list's order.
+- Placing and fitting into a section are refused exactly when there's no such section, or a fit would be refused.
+
+It's also proved that every call ends.
 
 ### Where the proofs stop
-- They don't rule out running out of memory or stack, and the claims about results only cover calls that return. They assume the claims of std and `big`.
-- The order is proved on the condition that comparing any two starts of the piece's events, or of its sections, would return. That's proved too if their numerators and denominators are less than 2^63 away from 0. With larger terms, it's proved that a comparison can only fail to return by running out of stack or memory.
-- They're checked for pieces whose events hold an Int, and the code never looks at those values.
+- A call may end by running out of memory or stack. The rules about its result only cover a call that returns.
+- The rules about order assume that comparing two starts doesn't run out of memory or stack. That only needs assuming if a numerator or a denominator is 2^63 or more away from 0.
+- The proofs rely on the claims of Stet's standard library and of its package `big`.
+- They're checked for pieces whose events hold an Int. The code never looks at an event's value.
 
 ### What's only tested or checked
-- `to_float`, printing, the details that a refusal carries (other than a loop's case), and which events, sections and pieces are equal are only tested. A script runs this page's programs, and compares what they print.
+- Except for a loop, the reason that a refusal gives is only tested. That covers its details, which case of `BadCount` it is, and whether a fit into a section fails with `NoSection` or `NoLength`.
+- `to_float`, printing, and which events, sections and pieces are equal are only tested. A script runs this page's programs, and compares what they print.
 - The times under Cost were measured by hand. A script takes a million events through each operation, but would only notice a very large slowdown. Others fill a song of 100,000 bars, and check that a long loop takes under four times as long as its repeat, that combining a long time with a short one stays cheap, and that a repeat, a loop or an `_every` call that can't fit stops at once.
 - `Fraction(n, 0)` is checked at run time, and panics. For a denominator that comes from outside, use `Fraction(n).div(Fraction(d))`, which returns none for 0.
 
