@@ -8,6 +8,8 @@ fn groove() -> Piece<Text> {
   piece_of(0, 4, [pickup, note("kick", 0, 0), note("cymbal", 1, 5), note("snare", 2, 2)])
 }
 
+fn ending() -> Piece<Text> { piece_of(0, 4, [note("roll", 0, 4), note("crash", 4, 6)]) }
+
 fn ten_to_the_30() -> Fraction {
   Fraction(1_000_000_000_000_000).mul(Fraction(1_000_000_000_000_000))
 }
@@ -61,6 +63,15 @@ test "what was partial stays so in a loop" {
 test "a loop that's shorter than its piece has just what starts in time" {
   expect events(groove().loop(Fraction(2))) == "pickup -1/2..0, kick 0, cymbal 1..5"
   expect events(groove().loop(Fraction(1, 1000))) == "pickup -1/2..0, kick 0"
+}
+
+test "a loop that would lose an event is refused" {
+  expect ending().loop(Fraction(4)) fails _
+  expect groove().reverse().loop(Fraction(4)) fails _
+}
+
+test "a loop that would lose a section is refused" {
+  expect groove().with_section("hit", Fraction(4), Fraction(4)).loop(Fraction(4)) fails _
 }
 
 test "a lead-in or a late event that's several rounds away goes by the same rules" {
