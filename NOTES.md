@@ -1,13 +1,10 @@
 # Notes
 
-## Open question
-SPEC.md says that only trimming ever removes an event, but the ticket for looping says that an event that would start at or after the loop's exit is left out. So a short loop can have no copy of an event: the groove, looped to 2, has no snare. The ticket asks for this in so many words, as the trim that a loop replaces, so a loop's end counts as a trim in rule 4. Should SPEC.md say so too, or should a loop that would drop every copy of an event be refused?
-
 ## Rules that must always hold
 1. My times are exact. Nothing is rounded and nothing overflows, however much I stretch and join.
 2. Joining puts the second piece's entry on the first one's exit, and the distances between their marks add exactly.
 3. It doesn't matter how I group my joins: I get the same piece, sections included.
-4. I never lose an event unless I trim it away, or it would start at or after the end of a loop that I asked for.
+4. I never lose an event unless I trim it away.
 5. My event list is in order of time, and events that start together are in the order that I put them in. A window shows all of it that's inside the window, in that order, and nothing else.
 6. An event that a window or a trim has cut is marked as partial, and no other is.
 7. Fitting lands a piece's marks exactly where I asked. It's refused only if that would mean stretching a piece that has no length.
@@ -17,6 +14,7 @@ SPEC.md says that only trimming ever removes an event, but the ticket for loopin
 11. Placing or fitting into a piece never moves, changes or removes its marks, events or sections.
 12. A loop's marks are exactly as far apart as I asked.
 13. Each event of a loop is just where repeating would have put it, and just as long.
+14. A loop that isn't refused has a copy of every event and every section of its piece.
 
 ## Other rules that a user would notice
 - An event's span in the piece is the span that it has in the event list: after any trims, and before a window cut it. Two events that differ in it aren't equal.

@@ -152,18 +152,15 @@ pub proof fn a_loop_cuts_nothing_and_starts_nothing_late(piece: Piece<Int>, leng
   }
 }
 
-// However short a loop is, it has all of the piece's events that start before it ends.
-pub proof fn a_loop_loses_nothing_that_starts_in_time(piece: Piece<Int>, length: Fraction) {
+// Only trimming removes anything, so a loop has each event and section that its piece had.
+pub proof fn a_loop_loses_nothing(piece: Piece<Int>, length: Fraction) {
   claim if piece.loop(length) returns looped {
-    every each in piece.contents {
-      if each.span.start.value().is_below(looped.exit.value()) { looped.contents.has(each) }
-    }
+    begins_with(looped.contents, piece.contents) and begins_with(looped.labels, piece.labels)
   }
+}
 
-  if piece.loop(length) returns looped {
-    repeated = piece.repeat(piece.rounds_in(length))
-    just_what_starts_before(repeated.contents, looped.exit.value())
-  }
+spec fn begins_with<T: Owned + Copy>(events: [Event<T>], first: [Event<T>]) -> Bool {
+  events.size >= first.size and identical(events[..first.size], first)
 }
 
 // Whether the event is one of those, moved as a whole.

@@ -502,6 +502,27 @@ test "a loop of any length agrees with the model, even if the piece has been tri
   expect listed.lists(piece.events(), listed.notes) and listed.lists_sections(piece.sections())
 }
 
+// This goes by the piece alone, so it holds even if the model shares a mistake with the package.
+test "no step but a trim loses an event or a section" (first: Sketch, steps: Steps) {
+  var piece = first.piece(0), model = first.model(0, Integer.from_int(3))
+  for at, step in steps {
+    earlier = tally(piece)
+    take_step(step, 10 * (at + 1), edit piece, edit model)
+    if step is :trim(_, _) | :trim_from(_) | :trim_to(_) | :remake_from_window(_, _) { continue }
+
+    later = tally(piece)
+    for name, count in earlier { expect (later.get(name) else 0) >= count }
+  }
+}
+
+// Counts a piece's events of each value, and its sections of each name.
+fn tally(piece: Piece<Int>) -> Map<Text, Int> {
+  var counts = Map<Text, Int>()
+  for each in piece.events() { counts.increment("event {each.value}") }
+  for each in piece.sections() { counts.increment("section {each.name}") }
+  counts
+}
+
 test "it doesn't matter how joins are grouped, sections included" (
   x: Sketch,
   y: Sketch,
