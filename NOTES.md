@@ -15,6 +15,7 @@
 12. A loop's marks are exactly as far apart as I asked.
 13. Each event of a loop is just where repeating would have put it, and just as long.
 14. A loop that isn't refused has a copy of every event and every section of its piece.
+15. A loop is refused for what it would lose only if it really would lose something.
 
 ## Other rules that a user would notice
 - An event's span in the piece is the span that it has in the event list: after any trims, and before a window cut it. Two events that differ in it aren't equal.
@@ -35,7 +36,7 @@
 - A repeat's limit applies to its events and to its sections separately. Too many sections are refused as `too_many_events`, in the same words, since a new case would break programs that match on the refusal.
 - A piece that's made from another's events has no sections.
 - Placing or fitting at every section of a name puts the copies in in the order of the list of sections. If several fits would be refused, the refusal is for the first.
-- A loop treats sections as it does events. One that starts before the new exit keeps its whole span, even past the exit, and isn't made partial. One that would start there or later is left out.
-- A loop of a whole number of rounds differs from the repeat if the piece has something that starts at or after its own exit, since the last round's copy is left out.
+- A loop treats sections as it does events. One that starts before the new exit keeps its whole span, even past the exit, and isn't made partial. A later round's copy that would start there or later is left out.
+- A loop of a whole number of rounds differs from the repeat if the piece has something that starts at or after its own exit, since the last round's copy is left out. With just one round, that loop is refused.
 - A loop has too many rounds exactly when repeating that many times would be refused, counting the events and sections that it would then leave out, or when the count doesn't fit in an Int. The second can refuse even a piece that holds nothing.
 - If a loop could be refused for both its length and the piece's marks, the refusal is for the length.

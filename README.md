@@ -53,7 +53,7 @@ An event has a `value` and a `span`, with a `start` and an `end`. If a window or
 Times are made with `Fraction(3, 4)` or `Fraction(2)`, in any unit that you like, and can grow to any size. They have `==`, `is_less_than`, `min`, `max`, `add`, `sub`, `neg`, `mul`, `div`, `numerator`, `denominator` and `to_float`.
 
 ## Looping
-`loop(length)` keeps the entry, and puts the exit `length` after it. There's a copy of the piece for each round that enters before that exit, placed and put in as in a repeat. An event or a section that would start at the exit or later is left out, even in the first round. The others aren't cut, so they may go on past the exit, and none is made partial.
+`loop(length)` keeps the entry, and puts the exit `length` after it. There's a copy of the piece for each round that enters before that exit, placed and put in as in a repeat. A later round's copy of an event or a section is left out if it would start at the exit or later. The others aren't cut, so they may go on past the exit, and none is made partial. A loop that would have no copy of an event or a section is refused, since only trimming removes one.
 
 ```stet
 import local/timelines { Event, Fraction, Piece }
@@ -86,6 +86,7 @@ A refusal is the first of these cases of `BadLoop` that applies.
 | `:length_not_positive` | The length is 0 or less. |
 | `:exit_not_after_entry` | The piece's exit is at or before its entry. |
 | `:too_many_rounds` | `repeat` would refuse that many rounds, or their count doesn't fit in an Int. |
+| `:too_short` | One of the piece's events or sections starts at or after the loop's exit. Loop for longer, or trim first, as in `piece.trim(to: piece.entry.add(length))`. That trim also cuts whatever rings on past that time. |
 
 ## Sections
 A *section* is a named span of a piece, such as a chorus. It goes wherever an event with that span would, so you can find it after any arranging, and put another piece there.
@@ -185,7 +186,7 @@ A window goes event by event, so a stop may be listed before another event's ear
 ## Cost
 A piece keeps all its events in memory, including each repeat, at about 110 bytes each. A repeat whose list the system has no room for stops the program at once, as out of memory, so limit a count that comes from outside.
 
-A loop takes the memory of the repeat that covers it, even for the events that it leaves out, and stops the program in the same way, so limit a length that comes from outside too. It takes about a quarter longer than that repeat, or 25 ms for a million events. It compares each start with the exit, which can take several times as long as the repeat if the exit's terms outgrow 64 bits, though still no longer than a trim there.
+A loop takes the memory of the repeat that covers it, even for the events that it leaves out, and stops the program in the same way, so limit a length that comes from outside too. It takes about a quarter longer than that repeat, or 25 ms for a million events. It compares each start with the exit, which can take several times as long as the repeat if the exit's terms outgrow 64 bits, though still no longer than a trim there. A loop is refused before any round is made, so a refusal only takes time for the piece itself.
 
 `song = song.then(bar)` only takes time for the bar's events, while a window looks at every event of the piece. With a million events, a window takes up to 40 ms, or 80 ms if it cuts them all, and the other calls up to 0.4 s. They take up to 1.5 s with times as fine as nanoseconds, whose products outgrow 64 bits.
 
@@ -208,7 +209,8 @@ A tempo that changes on every note makes times with thousands of digits. Combini
 - Fitting lands the marks on the given times. It's refused exactly when the piece has no length and the two times differ.
 - A loop keeps the entry, and its marks are exactly as far apart as was asked.
 - A loop is a repeat of just the rounds that enter before its exit, less the events and sections that would start there or later. Nothing else changes, so it cuts nothing short and makes nothing partial.
-- A loop is refused exactly when the table under Looping says, and with that case.
+- A loop has every event and every section of its piece, unchanged.
+- A loop is refused exactly when the table under Looping says, and with that case. If it's `:too_short`, some event or section would start too late in every round.
 
 **Listing and cutting**
 - `events()` lists each event once, by start. Those that start together come in the order that they were put in. A window keeps that order.

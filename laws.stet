@@ -154,13 +154,49 @@ pub proof fn a_loop_cuts_nothing_and_starts_nothing_late(piece: Piece<Int>, leng
 
 // Only trimming removes anything, so a loop has each event and section that its piece had.
 pub proof fn a_loop_loses_nothing(piece: Piece<Int>, length: Fraction) {
-  claim if piece.loop(length) returns looped {
-    begins_with(looped.contents, piece.contents) and begins_with(looped.labels, piece.labels)
+  claim if piece.loop(length) returns looped { looped.extends(piece) }
+}
+
+// A loop is only too short if something of its piece would come too late in every round.
+pub proof fn a_loop_is_only_too_short_if_it_would_lose_something(
+  piece: Piece<Int>,
+  length: Fraction,
+) {
+  spec exit = piece.entry.value().plus(length.value())
+  claim if piece.loop(length) fails :too_short {
+    (any each in piece.contents { is_always_late(each.span, piece.distance(), exit) })
+      or any label in piece.labels { is_always_late(label.span, piece.distance(), exit) }
+  }
+
+  if piece.loop(length) fails :too_short {
+    rational.difference_is_positive(piece.exit.value(), piece.entry.value())
+    later_rounds_are_late_too(piece.distance(), exit)
   }
 }
 
-spec fn begins_with<T: Owned + Copy>(events: [Event<T>], first: [Event<T>]) -> Bool {
-  events.size >= first.size and identical(events[..first.size], first)
+proof fn later_rounds_are_late_too(period: Rational, exit: Rational) {
+  require period.top > 0
+  claim every span: Span {
+    if not span.start.value().is_below(exit) { is_always_late(span, period, exit) }
+  }
+
+  prove every start: Rational {
+    every round: Int {
+      if round >= 0 {
+        not start.plus(period.times(rational.whole(round))).is_below(start)
+      }
+    }
+  } by {
+    rational.multiples_never_go_back(start, period, round)
+  }
+}
+
+spec fn is_always_late(span: Span, period: Rational, exit: Rational) -> Bool {
+  every round: Int {
+    if round >= 0 {
+      not span.start.value().plus(period.times(rational.whole(round))).is_below(exit)
+    }
+  }
 }
 
 // Whether the event is one of those, moved as a whole.

@@ -4,7 +4,7 @@ part of timelines
 
 // Why a piece can't be looped to that length. These aren't cases of BadCount, since new ones would
 // break a user's `match`.
-pub type BadLoop = length_not_positive | exit_not_after_entry | too_many_rounds
+pub type BadLoop = length_not_positive | exit_not_after_entry | too_many_rounds | too_short
 
 BadLoop is Shown {
   fn text(self) -> Text {
@@ -12,13 +12,15 @@ BadLoop is Shown {
       :length_not_positive => "a loop's length has to be more than 0"
       :exit_not_after_entry => "a piece can only be looped if its exit is after its entry"
       :too_many_rounds => "that loop would need more rounds than a repeat allows"
+      :too_short => "that loop would lose an event or a section, so loop for longer or trim first"
     }
   }
 }
 
 // Repeats the piece once for each round that enters less than `length` after its entry, and puts
-// the exit there. An event or a section that would start at that exit or later is left out. The
-// others aren't cut, so they may go on past it.
+// the exit there. A copy of an event or a section that would start at that exit or later is left
+// out. The others aren't cut, so they may go on past it. A loop that would have no copy of one is
+// refused, since only trimming may remove it.
 pub fn Piece.loop(self, length: Fraction) -> Piece<T> fails BadLoop {
   claim if length.value().top <= 0 {
     fails :length_not_positive
@@ -26,6 +28,8 @@ pub fn Piece.loop(self, length: Fraction) -> Piece<T> fails BadLoop {
     fails :exit_not_after_entry
   } else if not @can_repeat(@rounds_in(length)) {
     fails :too_many_rounds
+  } else if not @starts_all_before(@entry.value().plus(length.value())) {
+    fails :too_short
   } else {
     succeeds
   }
@@ -43,21 +47,55 @@ pub fn Piece.loop(self, length: Fraction) -> Piece<T> fails BadLoop {
 
   proof rational.quotient_is_positive(length.value(), period.value())
   rounds = (length.div(period) else never).ceiling() else fail :too_many_rounds
-  repeated = @repeat(rounds) catch _ { fail :too_many_rounds }
+  if @outgrows_a_list(rounds) { fail :too_many_rounds }
+
+  // No copy starts earlier than the first round's, so this refusal doesn't need the other rounds.
+  exit = @entry.add(length)
+  if any_is_late(@contents, exit) or any_is_late(@labels, exit) { fail :too_short }
+
+  repeated = @repeat(rounds) catch _ { never }
   proof rational.minus_undoes_plus(@entry.value(), length.value())
-  repeated.ending_at(@entry.add(length))
+  repeated.ending_at(exit, self)
 }
 
-// Sets the exit, and leaves out whatever starts there or later.
-fn Piece.ending_at(take self, exit: Fraction) -> Piece<T> {
-  claim result.entry == old @entry, result.exit == exit
+// Sets the exit of a repeat of `first`, and leaves out whatever starts there or later.
+fn Piece.ending_at(take self, exit: Fraction, first: Piece<T>) -> Piece<T> {
+  proved require @extends(first), first.starts_all_before(exit.value())
+  claim result.entry == old @entry, result.exit == exit, result.extends(first)
   claim identical(result.contents, starting_before(old @contents, exit.value()))
   claim identical(result.labels, starting_before(old @labels, exit.value()))
 
-  @contents.retain(each => each.span.start.is_less_than(exit))
-  @labels.retain(label => label.span.start.is_less_than(exit))
+  drop_late(edit @contents, first.contents.size, exit)
+  drop_late(edit @labels, first.labels.size, exit)
   @exit = exit
   self
+}
+
+fn any_is_late<T: Owned + Copy>(events: [Event<T>], exit: Fraction) -> Bool {
+  events.any(each => not each.span.start.is_less_than(exit))
+}
+
+// Leaves out the events that start at `exit` or later. The first round is known to have none, and
+// comparing its starts again could double the time that a short loop takes.
+fn drop_late<T: Owned + Copy>(edit events: List<Event<T>>, round: Size, exit: Fraction) {
+  proved require round <= events.size, all_start_before(events[..round], exit.value())
+  claim identical(events, starting_before(old events, exit.value()))
+  claim begins_with(events, (old events)[..round])
+
+  var kept = round
+  for at in round..events.size {
+    invariant events.size == (old events).size and round <= kept <= at
+    invariant identical(events[..round], (old events)[..round])
+    invariant identical(events[..kept], starting_before((old events)[..at], exit.value()))
+    invariant identical(events[at..], (old events)[at..])
+
+    if events[at].span.start.is_less_than(exit) {
+      events.swap(kept, at)
+      kept += 1
+    }
+  }
+
+  events.truncate(kept)
 }
 
 // The claims above are written in terms of these definitions, which are never compiled.
@@ -69,6 +107,23 @@ spec fn Piece.rounds_in(self, length: Fraction) -> Int {
 
 spec fn Piece.can_repeat(self, count: Int) -> Bool {
   count <= Int.max_value() and count * max(@contents.size, @labels.size) <= Size.max_items()
+}
+
+spec fn Piece.starts_all_before(self, time: Rational) -> Bool {
+  all_start_before(@contents, time) and all_start_before(@labels, time)
+}
+
+spec fn all_start_before<T: Owned + Copy>(events: [Event<T>], time: Rational) -> Bool {
+  every each in events { each.span.start.value().is_below(time) }
+}
+
+// Whether this piece has all the events and sections of `first`, as they were, before any others.
+spec fn Piece.extends(self, first: Piece<T>) -> Bool {
+  begins_with(@contents, first.contents) and begins_with(@labels, first.labels)
+}
+
+spec fn begins_with<T: Owned + Copy>(events: [Event<T>], first: [Event<T>]) -> Bool {
+  events.size >= first.size and identical(events[..first.size], first)
 }
 
 // Whether this piece holds just those events and sections of `longer` that start before its exit.

@@ -432,6 +432,16 @@ pub proof fn scaling_keeps_or_turns_order(
   plus_keeps_order(y, x, to)
 }
 
+pub proof fn multiples_never_go_back(a: Rational, step: Rational, count: Int) {
+  require step.top > 0, count >= 0
+  claim not a.plus(step.times(whole(count))).is_below(a)
+
+  prove step.times(whole(count)).top >= 0
+
+  plus_keeps_order(step.times(whole(count)), whole(0), a)
+  plus_zero(a)
+}
+
 // Rounding a quotient up counts the multiples of the divisor, from 0, that are below the number.
 pub proof fn ceiling_counts_multiples(a: Rational, divisor: Rational, count: Int) {
   require divisor.top > 0

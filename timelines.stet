@@ -157,17 +157,17 @@ pub fn Piece.repeat(self, count: Int) -> Piece<T> fails BadCount {
   claim if succeeds { is_repetition(result.labels, @labels, @distance()) }
 
   if count < 1 { fail :below_one }
-  (total, total_labels) = (i128(count) * @contents.size, i128(count) * @labels.size)
-  if total > Size.max_items() or total_labels > Size.max_items() { fail :too_many_events }
+  if @outgrows_a_list(count) { fail :too_many_events }
+  (total, total_labels) = (count * @contents.size, count * @labels.size)
 
   // Asking for all the room first stops a count that can't fit before it has filled the machine.
   var contents = copy @contents, labels = copy @labels
-  contents.reserve_exact(Int(total) - contents.size)
-  labels.reserve_exact(Int(total_labels) - labels.size)
+  contents.reserve_exact(total - contents.size)
+  labels.reserve_exact(total_labels - labels.size)
 
   length = @length()
-  repeat_up_to(edit contents, Int(total), length)
-  repeat_up_to(edit labels, Int(total_labels), length)
+  repeat_up_to(edit contents, total, length)
+  repeat_up_to(edit labels, total_labels, length)
 
   distance = length.mul(Fraction(count))
   proof rational.minus_undoes_plus(@entry.value(), distance.value())
@@ -345,6 +345,11 @@ fn with_shifted<T: Owned + Copy>(
 
   events.append(added.map(each => each.shift(offset)))
   events
+}
+
+// Whether that many copies would have more events, or more sections, than a list can hold.
+fn Piece.outgrows_a_list(self, count: Int) -> Bool {
+  i128(count) * @contents.size > Size.max_items() or i128(count) * @labels.size > Size.max_items()
 }
 
 // Adds rounds of the events, each `period` later than the last, until there are `total` of them.

@@ -10,6 +10,8 @@ fn groove() -> Piece<Text> {
 
 fn ending() -> Piece<Text> { piece_of(0, 4, [note("roll", 0, 4), note("crash", 4, 6)]) }
 
+fn echo_piece() -> Piece<Text> { piece_of(0, 4, [note("a", 0, 1), note("echo", 9, 10)]) }
+
 fn ten_to_the_30() -> Fraction {
   Fraction(1_000_000_000_000_000).mul(Fraction(1_000_000_000_000_000))
 }
@@ -60,18 +62,40 @@ test "what was partial stays so in a loop" {
     == ["1..5", "5..9"]
 }
 
-test "a loop that's shorter than its piece has just what starts in time" {
-  expect events(groove().loop(Fraction(2))) == "pickup -1/2..0, kick 0, cymbal 1..5"
-  expect events(groove().loop(Fraction(1, 1000))) == "pickup -1/2..0, kick 0"
+test "a loop may be shorter than its piece, if everything starts in time" {
+  expect groove().loop(Fraction(201, 100)).events() == groove().events()
+
+  looped = groove().trim(to: Fraction(2)).loop(Fraction(2))
+  expect marks(looped) == "0 to 2"
+  expect events(looped) == "pickup -1/2..0, kick 0, cymbal 1..2 partial"
 }
 
 test "a loop that would lose an event is refused" {
-  expect ending().loop(Fraction(4)) fails _
-  expect groove().reverse().loop(Fraction(4)) fails _
+  expect ending().loop(Fraction(4)) fails :too_short
+  expect groove().loop(each(Fraction(2), Fraction(1, 1000))) fails :too_short
+  expect groove().reverse().loop(Fraction(4)) fails :too_short
+  expect echo_piece().loop(Fraction(each(8, 9))) fails :too_short
+}
+
+test "a loop may leave out a later round's copy" {
+  expect events(ending().loop(Fraction(8))) == "roll 0..4, crash 4..6, roll 4..8"
+  expect events(echo_piece().loop(Fraction(10))) == "a 0..1, a 4..5, a 8..9, echo 9..10"
+}
+
+test "what would be lost goes by the loop's exit, and not by its length" {
+  piece = piece_of(10, 12, [note("x", 13, 14)])
+  expect piece.loop(Fraction(3)) fails :too_short
+
+  looped = piece.loop(Fraction(4))
+  expect marks(looped) == "10 to 14" and events(looped) == "x 13..14"
 }
 
 test "a loop that would lose a section is refused" {
-  expect groove().with_section("hit", Fraction(4), Fraction(4)).loop(Fraction(4)) fails _
+  expect groove().with_section("hit", Fraction(4), Fraction(4)).loop(Fraction(4)) fails :too_short
+
+  rest = piece_of(0, 4, []).with_section("tag", Fraction(3), Fraction(4))
+  expect rest.loop(Fraction(3)) fails :too_short
+  expect sections(rest.loop(Fraction(7))) == "tag 3..4"
 }
 
 test "a lead-in or a late event that's several rounds away goes by the same rules" {
@@ -88,13 +112,22 @@ test "sections are looped as events are" {
     == "verse 0..2 partial, verse 16..18 partial"
 }
 
-test "the three refusals of a loop can be told apart" {
+test "the refusals of a loop can be told apart" {
   expect groove().loop(Fraction(each(0, -4))) fails :length_not_positive
   expect groove().loop(ten_to_the_30()) fails :too_many_rounds
 
   stuck = groove().with_marks(Fraction(each(0, 4)), Fraction(0))
   expect stuck.loop(Fraction(8)) fails :exit_not_after_entry
   expect stuck.loop(Fraction(-8)) fails :length_not_positive
+}
+
+test "the refusal for what would be lost comes last, and needs no memory for the rounds" {
+  piece = piece_of(0, 1, [Event<Text>.instant("far", ten_to_the_30().mul(Fraction(10)))])
+  expect piece.loop(Fraction(100_000_000_000_000)) fails :too_short
+  expect piece.loop(ten_to_the_30()) fails :too_many_rounds
+  expect piece.loop(Fraction((1 << 48) + 1)) fails :too_many_rounds
+  expect piece.loop(Fraction(0)) fails :length_not_positive
+  expect piece.with_marks(Fraction(0), Fraction(0)).loop(Fraction(1)) fails :exit_not_after_entry
 }
 
 test "a loop has too many rounds just when a repeat would" {
@@ -121,6 +154,7 @@ test "a refusal to loop says what was wrong" {
     "a loop's length has to be more than 0",
     "a piece can only be looped if its exit is after its entry",
     "that loop would need more rounds than a repeat allows",
+    "that loop would lose an event or a section, so loop for longer or trim first",
   ]
 }
 

@@ -140,16 +140,22 @@ fn Model.layered(self, other: Model) -> Model {
   Model { ..@holding(moved), exit: if is_before(@exit, moved.exit) { moved.exit } else { @exit } }
 }
 
-fn Model.looped(self, length: Integer) -> Model {
+// Returns none if no round would keep its copy of some note or section.
+fn Model.looped(self, length: Integer) -> Model? {
   exit = @entry.add(length)
   var looped = Model { ..self, exit, notes: [], sections: [] }, round = self
+  var kept = Set<Int>()
   while is_before(round.entry, exit) {
+    for at, note in round.notes + round.sections {
+      if is_before(note.start, exit) { kept.add(at) }
+    }
+
     looped.notes.append(round.notes.filter(note => is_before(note.start, exit)))
     looped.sections.append(round.sections.filter(section => is_before(section.start, exit)))
     round = round.entering_at(round.exit)
   }
 
-  looped
+  if kept.size == @notes.size + @sections.size { looped } else { none }
 }
 
 fn Model.stretched(self, top: Integer, bottom: Integer) -> Model {
@@ -322,9 +328,11 @@ fn take_loop(
     expect piece.loop(length) fails :length_not_positive
   } else if not is_before(model.entry, model.exit) {
     expect piece.loop(length) fails :exit_not_after_entry
-  } else {
+  } else if model.looped(length_in_ticks) is some(looped) {
     piece = piece.loop(length)
-    model = model.looped(length_in_ticks)
+    model = looped
+  } else {
+    expect piece.loop(length) fails :too_short
   }
 }
 
@@ -500,6 +508,17 @@ test "a loop of any length agrees with the model, even if the piece has been tri
 
   listed = model.ordered()
   expect listed.lists(piece.events(), listed.notes) and listed.lists_sections(piece.sections())
+}
+
+test "a loop is never too short once its piece has been trimmed at its exit" (sketch: Sketch) {
+  length = each(1..=14)
+  if sketch.exit <= sketch.entry { return }
+
+  exit = sketch.entry + length
+  looped = sketch.piece(0).trim(to: thirds(exit)).loop(thirds(length))
+  model = sketch.model(0, Integer.from_int(3)).trimmed(none, exit).looped(Integer.from_int(length))
+  listed = model?.ordered() else panic("the model lost something")
+  expect listed.lists(looped.events(), listed.notes) and listed.lists_sections(looped.sections())
 }
 
 // This goes by the piece alone, so it holds even if the model shares a mistake with the package.
