@@ -32,4 +32,52 @@ fn confirm_naming_each_bar() {
   confirm(song.sections().size == 18_000, "each bar is named, unless it was refused")
 }
 
-fn main() { confirm_naming_each_bar() }
+// Each way of adding to a song that can be refused.
+type Call = name | place | place_at | place_at_every | fit_in | fit_in_every
+
+// The song has one section, named "intro". Asking for any other is refused, as is naming one.
+fn Call.make(self, edit song: Piece<Text>, fill: Piece<Text>, section: Str) {
+  end = Fraction(if section == "intro" { 4 } else { -4 })
+  match self {
+    :name => song = song.with_section("bar", Fraction(0), end)
+    :place => song = song.place(fill, song.section(section, 1).span.end)
+    :place_at => song = song.place_at(fill, :end, section, 1)
+    :place_at_every => song = song.place_at_every(fill, :end, section)
+    :fit_in => song = song.fit_in(fill, section, 1)
+    :fit_in_every => song = song.fit_in_every(fill, section)
+  }
+}
+
+// Every other call is refused. Returns the shortest of a few runs, since a busy machine can hold up
+// any one, and the first may have to find room for the song to grow.
+fn Call.time_on(self, bars: Int) -> Duration {
+  var song = groove().repeat(bars).with_section("intro", Fraction(0), Fraction(4))
+  var shortest = 1h, refusals = 0
+  fill = groove()
+  for _ in 0..5 {
+    start = Clock.monotonic()
+    for at in 0..200 {
+      @make(edit song, fill, if at % 2 == 0 { "intro" } else { "outro" }) catch _ { refusals += 1 }
+    }
+
+    shortest = min(shortest, Clock.monotonic() - start)
+  }
+
+  added = song.events().size - 4 * bars + song.sections().size - 1
+  confirm(refusals == 500 and added == if self is :name { 500 } else { 2000 }, "half are refused")
+  shortest
+}
+
+// One copy of the long song takes longer than all of the calls on the short one.
+fn confirm_length_is_free() {
+  for call in Call.all {
+    (short, long) = (call.time_on(1), call.time_on(25_000))
+    Console.print("{call.name} took {short} on a short song, and {long} on a long one")
+    confirm(long < short * 20, "a song's length doesn't slow {call.name}")
+  }
+}
+
+fn main() {
+  confirm_length_is_free()
+  confirm_naming_each_bar()
+}
