@@ -27,7 +27,7 @@ chord 1..2 (partial)
 demo/main.stet is a longer program, which draws a scene.
 
 ## Calls
-Each call that arranges a piece returns a new one.
+Each call that arranges a piece returns a new one, apart from the `add_` calls under "Carrying on after a refusal".
 
 | Call | What it does |
 |-|-|
@@ -138,6 +138,45 @@ A `Section` has a `name` and a `span`, and `is_partial()` is true if a trim has 
 
 Placing and fitting leave this piece's marks where they are. The other piece brings its lead-in, its tail and its own sections, which count as put in last. Asking for a section that isn't there, or for every section of a name that none has, fails with `NoSection`, which has the `name` and the `count` of sections that have it.
 
+## Carrying on after a refusal
+`song = song.with_section(…) catch _ { continue }` copies the whole song on every call, refused or not, since the old song is needed if the call fails. Naming each of 20,000 bars that way takes about a minute. The same goes for `place_at`, `fit_in` and the `_every` calls, and for a song in an `edit` parameter, which outlives a refusal that's passed on.
+
+So each of those has a form that edits the song in place. It takes the same arguments and has the same refusals, and a refusal leaves the song as it was. Those 20,000 bars then take a few milliseconds. Picking a section still looks at all the sections (see Cost), but at none of the events.
+
+| In place of | Call |
+|-|-|
+| `with_section` | `add_section` |
+| `place_at`, `place_at_every` | `add_placed_at`, `add_placed_at_every` |
+| `fit_in`, `fit_in_every` | `add_fitted_in`, `add_fitted_in_every` |
+
+```stet
+import local/timelines { Fraction, Piece }
+
+fn main() {
+  var song = Piece<Text>.single("tune", Fraction(4)).repeat(3)
+  for (start, end) in [(0, 4), (8, 4), (8, 12)] {
+    song.add_section("bar", Fraction(start), Fraction(end)) catch e { Console.print("{e}") }
+  }
+
+  fill = Piece<Text>.single("fill", Fraction(1))
+  song.add_placed_at(fill, :end, "bar", 1) catch e { Console.print("{e}") }
+  for number in [3, 2] {
+    song.add_fitted_in(fill, "bar", number) catch e { Console.print("{e}") }
+  }
+
+  for event in song.events() { Console.print("{event.value} {event.span}") }
+}
+```
+```
+a span can't start at 8 and end earlier, at 4
+no such section: 2 sections have the name "bar"
+tune 0..4
+tune 4..8
+fill 4..5
+tune 8..12
+fill 8..12
+```
+
 ## Playing one window at a time
 Start a note where its span and its span in the piece start together, and stop it where they end together.
 
@@ -190,7 +229,7 @@ A loop takes the memory of the repeat that covers it, even for the events that i
 
 `song = song.then(bar)` only takes time for the bar's events, while a window looks at every event of the piece. With a million events, a window takes up to 40 ms, or 80 ms if it cuts them all, and the other calls up to 0.4 s. They take up to 1.5 s with times as fine as nanoseconds, whose products outgrow 64 bits.
 
-A section takes about 140 bytes if its name is short, and a piece without any takes 24 bytes for their list. Naming and `place` only take time for what they add. Picking a section looks at all of them, which takes 10 to 150 ms for a million, so to fill many, use an `_every` call, or loop over `sections()` with `place`. Fitting two events into each of a million bars takes under 0.5 s. An `_every` call that the system has no room for stops the program at once, as a repeat does.
+A section takes about 140 bytes if its name is short, and a piece without any takes 24 bytes for their list. Naming and `place` only take time for what they add, unless the old piece is still needed and has to be copied (see "Carrying on after a refusal"). Picking a section looks at all of them, which takes 10 to 150 ms for a million, so to fill many, use an `_every` call, or loop over `sections()` with `place`. Fitting two events into each of a million bars takes under 0.5 s. An `_every` call that the system has no room for stops the program at once, as a repeat does.
 
 An event that a window has cut keeps its span in the piece in an allocation of its own. So code that claims `never allocates` has to borrow an event, as `read Event<T>`, and can't copy it.
 
@@ -225,6 +264,7 @@ A tempo that changes on every note makes times with thousands of digits. Combini
 - `section(name, number)` counts through that list's sections of that name, and is refused exactly when there's no such one.
 - Placing and fitting into a piece leave its marks, events and sections as they were, and add just the other piece's events and sections, where the table under Sections says. An `_every` call does that once for each section that had the name, in the list's order.
 - Placing and fitting into a section are refused exactly when there's no such section, or a fit would be refused.
+- All of that goes for the `add_` calls too, and one that's refused leaves the piece as it was.
 
 It's also proved that every call ends.
 
@@ -237,7 +277,7 @@ It's also proved that every call ends.
 ### What's only tested or checked
 - Except for a loop, the reason that a refusal gives is only tested. That covers its details, which case of `BadCount` it is, and whether a fit into a section fails with `NoSection` or `NoLength`.
 - `to_float`, printing, and which events, sections and pieces are equal are only tested. A script runs this page's programs, and compares what they print.
-- The times under Cost were measured by hand. A script takes a million events through each operation, but would only notice a very large slowdown. Others fill a song of 100,000 bars, and check that a long loop takes under four times as long as its repeat, that combining a long time with a short one stays cheap, and that a repeat, a loop or an `_every` call that can't fit stops at once.
+- The times under Cost were measured by hand. A script takes a million events through each operation, but would only notice a very large slowdown. Others fill a song of 100,000 bars, and check that a long loop takes under four times as long as its repeat, that a song's events don't slow the `add_` calls, that combining a long time with a short one stays cheap, and that a repeat, a loop or an `_every` call that can't fit stops at once.
 - `Fraction(n, 0)` is checked at run time, and panics. For a denominator that comes from outside, use `Fraction(n).div(Fraction(d))`, which returns none for 0.
 
 The tests also compare generated arrangements, with their sections, to a plain model, and check the order of long lists and of times with large terms.

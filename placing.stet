@@ -1,5 +1,8 @@
 // Putting one piece on another, at a time or in a section. The marks stay where they are, and the
 // other piece's events and sections count as put in after all that was there.
+//
+// Each call that can be refused has an `add_` form, which edits the piece. A caller that gave its
+// piece to the other form would have to copy it first, to still have it after a refusal.
 
 part of timelines
 
@@ -30,8 +33,21 @@ pub fn Piece.place_at(take self, other: Piece<T>, edge: Edge, name: Str, number:
     result.is_placed(old self, other, edge, (old self).section(name, number).span)
   }
 
+  @add_placed_at(other, edge, name, number)
+  self
+}
+
+// Does what `place_at` does, in place. A refusal changes nothing.
+pub fn Piece.add_placed_at(edit self, other: Piece<T>, edge: Edge, name: Str, number: Int)
+    fails NoSection {
+  claim fails == not (1 <= number <= (old self).count_named(name))
+  claim if fails { identical(self, old self) } else { @keeps(old self) }
+  claim if succeeds {
+    @is_placed(old self, other, edge, (old self).section(name, number).span)
+  }
+
   time = edge.of(@section(name, number).span)
-  @place(other, time)
+  self = @place(other, time)
 }
 
 // Places `other` on each section that has the name, in the order of `sections()`. Those that
@@ -44,6 +60,19 @@ pub fn Piece.place_at_every(take self, other: Piece<T>, edge: Edge, name: Str) -
     result.is_placed_on_each(old self, other, edge, (old self).labels_named(name))
   }
 
+  @add_placed_at_every(other, edge, name)
+  self
+}
+
+// Does what `place_at_every` does, in place. A refusal changes nothing.
+pub fn Piece.add_placed_at_every(edit self, other: Piece<T>, edge: Edge, name: Str)
+    fails NoSection {
+  claim fails == ((old self).count_named(name) == 0)
+  claim if fails { identical(self, old self) } else { @keeps(old self) }
+  claim if succeeds {
+    @is_placed_on_each(old self, other, edge, (old self).labels_named(name))
+  }
+
   targets = @targets(name)
   @make_room(other, targets.size)
   for at, target in targets {
@@ -51,8 +80,6 @@ pub fn Piece.place_at_every(take self, other: Piece<T>, edge: Edge, name: Str) -
 
     self = @place(other, edge.of(target.span))
   }
-
-  self
 }
 
 // Adds `other`, fitted so that its entry and exit are on the start and the end of
@@ -70,6 +97,24 @@ pub fn Piece.fit_in(take self, other: Piece<T>, name: Str, number: Int) -> Piece
     result.is_filled(old self, other, (old self).section(name, number).span)
   }
 
+  @add_fitted_in(other, name, number)
+  self
+}
+
+// Does what `fit_in` does, in place. A refusal changes nothing.
+pub fn Piece.add_fitted_in(edit self, other: Piece<T>, name: Str, number: Int)
+    fails NoSection | NoLength {
+  claim if 1 <= number <= (old self).count_named(name) {
+    fails == not other.can_fill((old self).section(name, number).span)
+  } else {
+    fails NoSection
+  }
+
+  claim if fails { identical(self, old self) } else { @keeps(old self) }
+  claim if succeeds {
+    @is_filled(old self, other, (old self).section(name, number).span)
+  }
+
   section = @section(name, number)
   @fit_in_span(other, section.span)
 }
@@ -83,20 +128,34 @@ pub fn Piece.fit_in_every(take self, other: Piece<T>, name: Str) -> Piece<T>
   claim if succeeds { result.keeps(old self) }
   claim if succeeds { result.is_filled_in_each(old self, other, named) }
 
+  @add_fitted_in_every(other, name)
+  self
+}
+
+// Does what `fit_in_every` does, in place. A refusal changes nothing.
+pub fn Piece.add_fitted_in_every(edit self, other: Piece<T>, name: Str) fails NoSection | NoLength {
+  spec named = (old self).labels_named(name)
+  claim fails == (named.is_empty() or any label in named { not other.can_fill(label.span) })
+  claim if fails { identical(self, old self) } else { @keeps(old self) }
+  claim if succeeds { @is_filled_in_each(old self, other, named) }
+
   targets = @targets(name)
 
-  // The marks are tried alone first, so that a refusal doesn't need the memory for a result.
+  // The marks are tried alone first, so that a refusal comes before any change, and doesn't need
+  // the memory for a result.
   marks = Piece<T>(other.entry, other.exit, [])
-  for target in targets { _ = marks.fit(target.span.start, target.span.end) }
+  for at, target in targets {
+    invariant every earlier in targets[..at] { other.can_fill(earlier.span) }
+
+    _ = marks.fit(target.span.start, target.span.end)
+  }
 
   @make_room(other, targets.size)
   for at, target in targets {
     invariant @keeps(old self) and @is_filled_in_each(old self, other, targets[..at])
 
-    self = @fit_in_span(other, target.span)
+    @fit_in_span(other, target.span)
   }
-
-  self
 }
 
 fn Piece.targets(self, name: Str) -> List<Event<Text>> fails NoSection {
@@ -111,16 +170,14 @@ fn Piece.make_room(edit self, other: Piece<T>, copies: Size) {
   @labels.reserve(other.labels.size.checked_mul(copies) else panic("out of memory"))
 }
 
-fn Piece.fit_in_span(take self, other: Piece<T>, span: Span) -> Piece<T> fails NoLength {
+fn Piece.fit_in_span(edit self, other: Piece<T>, span: Span) fails NoLength {
   claim fails == not other.can_fill(span)
-  claim if succeeds {
-    result.keeps(old self) and result.is_filled(old self, other, span)
-  }
+  claim if fails { identical(self, old self) } else { @keeps(old self) }
+  claim if succeeds { @is_filled(old self, other, span) }
 
   fitted = other.fit(span.start, span.end)
   @contents.append(fitted.contents)
   @labels.append(fitted.labels)
-  self
 }
 
 // The claims above are written in terms of these definitions, which are never compiled.

@@ -33,8 +33,21 @@ pub fn Piece.with_section(take self, take name: Text, start: Fraction, end: Frac
     result.adds_section(old self, old name, start.value(), end.value())
   }
 
-  @labels.push(Event(name, start, end))
+  @add_section(name, start, end)
   self
+}
+
+// Does what `with_section` does, in place, so that a caller can keep the piece after a refusal
+// without having it copied.
+pub fn Piece.add_section(edit self, take name: Text, start: Fraction, end: Fraction)
+    fails BackwardSpan {
+  claim fails == end.value().is_below(start.value())
+  claim if fails { identical(self, old self) }
+  claim if succeeds {
+    @adds_section(old self, old name, start.value(), end.value())
+  }
+
+  @labels.push(Event(name, start, end))
 }
 
 // Adds a section that runs from the earlier mark to the later.

@@ -23,7 +23,7 @@ fn confirm_naming_each_bar() {
   for bar in 1..=20_000 {
     (early, late) = (Fraction(4 * bar - 4), Fraction(4 * bar))
     (from, to) = if bar % 10 == 0 { (late, early) } else { (early, late) }
-    song = song.with_section("bar", from, to) catch _ { continue }
+    song.add_section("bar", from, to) catch _ { continue }
   }
 
   taken = Clock.monotonic() - start
@@ -39,12 +39,12 @@ type Call = name | place | place_at | place_at_every | fit_in | fit_in_every
 fn Call.make(self, edit song: Piece<Text>, fill: Piece<Text>, section: Str) {
   end = Fraction(if section == "intro" { 4 } else { -4 })
   match self {
-    :name => song = song.with_section("bar", Fraction(0), end)
+    :name => song.add_section("bar", Fraction(0), end)
     :place => song = song.place(fill, song.section(section, 1).span.end)
-    :place_at => song = song.place_at(fill, :end, section, 1)
-    :place_at_every => song = song.place_at_every(fill, :end, section)
-    :fit_in => song = song.fit_in(fill, section, 1)
-    :fit_in_every => song = song.fit_in_every(fill, section)
+    :place_at => song.add_placed_at(fill, :end, section, 1)
+    :place_at_every => song.add_placed_at_every(fill, :end, section)
+    :fit_in => song.add_fitted_in(fill, section, 1)
+    :fit_in_every => song.add_fitted_in_every(fill, section)
   }
 }
 

@@ -1,6 +1,6 @@
 // Tests placing one piece on another, and fitting one into another's sections.
 
-import timelines { Event, Fraction, NoLength, NoSection, Piece }
+import timelines { BackwardSpan, Event, Fraction, NoLength, NoSection, Piece }
 import ./songs { events, marks, note, piece_of, sections, shown, song }
 
 fn fill() -> Piece<Text> {
@@ -123,4 +123,40 @@ test "if several fits would be refused, the refusal is for the first in the list
   }
 
   panic("the fits weren't refused")
+}
+
+test "each call that edits a piece does what the one that returns a piece does" {
+  var piece = song()
+  piece.add_section("x", piece.entry, piece.exit)
+  piece.add_placed_at(fill(), :end, "chorus", 2)
+  piece.add_placed_at_every(fill().named("fill"), :start, "verse")
+  piece.add_fitted_in(fill(), "x", 1)
+  piece.add_fitted_in_every(fill(), "fill")
+  expect piece
+    == song()
+      .named("x")
+      .place_at(fill(), :end, "chorus", 2)
+      .place_at_every(fill().named("fill"), :start, "verse")
+      .fit_in(fill(), "x", 1)
+      .fit_in_every(fill(), "fill")
+}
+
+test "a piece can be added to itself" {
+  var piece = song()
+  piece.add_fitted_in_every(piece, "chorus")
+  expect piece == song().fit_in_every(song(), "chorus")
+}
+
+test "a refused edit leaves the piece as it was" {
+  var piece = song_with_xs()
+  expect piece.add_section("x", Fraction(3), Fraction(2)) fails BackwardSpan { .. }
+  expect piece.add_placed_at(fill(), :end, "x", 3) fails NoSection { name: "x", count: 2 }
+  expect piece.add_placed_at_every(fill(), :end, "y") fails NoSection { name: "y", count: 0 }
+  expect piece.add_fitted_in(fill(), "x", 0) fails NoSection { name: "x", count: 2 }
+  expect piece.add_fitted_in(bang(), "x", 2) fails NoLength { .. }
+  expect piece.add_fitted_in_every(fill(), "y") fails NoSection { name: "y", count: 0 }
+
+  // The first of the two fits wouldn't be refused.
+  expect piece.add_fitted_in_every(bang(), "x") fails NoLength { .. }
+  expect piece == song_with_xs()
 }
