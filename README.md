@@ -50,7 +50,7 @@ An event has a `value` and a `span`, with a `start` and an `end`. If a window or
 
 `span_in_piece()` is where an event starts and ends in the piece that it was read from: after any trims, and before a window cut it. So it's the span that the event has in `events()`. Events that differ in it aren't equal. A new piece that's made from a window's events holds them as if they had been trimmed, in the order that they're given.
 
-Times are made with `Fraction(3, 4)` or `Fraction(2)`, in any unit that you like, and can grow to any size. They have `==`, `is_less_than`, `min`, `max`, `add`, `sub`, `neg`, `mul`, `div`, `numerator`, `denominator` and `to_float`.
+Times are made with `Fraction(3, 4)` or `Fraction(2)`, in any unit that you like, and can grow to any size, except in a `const` (see Constants). They have `==`, `is_less_than`, `min`, `max`, `add`, `sub`, `neg`, `mul`, `div`, `numerator`, `denominator` and `to_float`.
 
 ## Looping
 `loop(length)` keeps the entry, and puts the exit `length` after it. There's a copy of the piece for each round that enters before that exit, placed and put in as in a repeat. A later round's copy of an event or a section is left out if it would start at the exit or later. The others aren't cut, so they may go on past the exit, and none is made partial. A loop that would have no copy of an event or a section is refused, since only trimming removes one.
@@ -222,6 +222,32 @@ window 10..13
 ```
 A window goes event by event, so a stop may be listed before another event's earlier start. Schedule each for its time. To play all of a piece, begin no later than its first event, which may be before the entry, and read past the end of its last, since a window leaves out an instant at its very end.
 
+## Constants
+A `const` can only hold a time whose numerator and denominator, in lowest terms, are both less than 2^63 away from 0. That goes for each time in a piece: its marks, and the spans of its sections and events, including a partial event's `whole()`. With any larger time, the build stops with "A constant can't hold a Frozen". A tempo ramp soon gets there: notes of length 60/100, 60/101 and so on make a constant if there are 13, but not if there are 14.
+
+Make such a piece in a function, call that once at run time, and pass the piece to whatever needs it. What it's made from can still be constants.
+
+```stet
+import local/timelines { Fraction, Piece }
+
+const lengths = List.filled_by(14, at => Fraction(60, 100 + at))
+
+fn tempo_ramp() -> Piece<Int> {
+  var ramp = Piece<Int>.rest(Fraction(0))
+  for at, length in lengths { ramp = ramp.then(Piece.single(at, length)) }
+  ramp
+}
+
+fn main() {
+  ramp = tempo_ramp()
+  Console.print("{ramp.exit}")
+}
+```
+```
+650479263760438764607/82353187864443115620
+```
+The limit is there because copies of a long time share its digits, which a constant can't do. Without that, pieces that have long times could take several times the memory.
+
 ## Cost
 A piece keeps all its events in memory, including each repeat, at about 110 bytes each. A repeat whose list the system has no room for stops the program at once, as out of memory, so limit a count that comes from outside.
 
@@ -276,7 +302,7 @@ It's also proved that every call ends.
 
 ### What's only tested or checked
 - Except for a loop, the reason that a refusal gives is only tested. That covers its details, which case of `BadCount` it is, and whether a fit into a section fails with `NoSection` or `NoLength`.
-- `to_float`, printing, and which events, sections and pieces are equal are only tested. A script runs this page's programs, and compares what they print.
+- `to_float`, printing, and which events, sections and pieces are equal are only tested. A script runs this page's programs, and compares what they print. Another tries the limit on constants.
 - The times under Cost were measured by hand. A script takes a million events through each operation, but would only notice a very large slowdown. Others fill a song of 100,000 bars, and check that a long loop takes under four times as long as its repeat, that a song's events don't slow the `add_` calls, that combining a long time with a short one stays cheap, and that a repeat, a loop or an `_every` call that can't fit stops at once.
 - `Fraction(n, 0)` is checked at run time, and panics. For a denominator that comes from outside, use `Fraction(n).div(Fraction(d))`, which returns none for 0.
 

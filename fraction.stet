@@ -12,6 +12,9 @@ pub type Fraction { form: Form }
 Fraction is Equal
 
 // Nearly all times are small. Arithmetic on those only allocates if a product outgrows a Word.
+//
+// A user's constant can't hold a Frozen, and so can't hold a large time. A Box would allow that,
+// but each copy of a time would then copy its digits.
 type Form = small(Word, PositiveWord) | large(Frozen<Terms>)
 data Terms { numerator: Integer, denominator: Integer }
 
