@@ -138,6 +138,10 @@ A `Section` has a `name` and a `span`, and `is_partial()` is true if a trim has 
 
 Placing and fitting leave this piece's marks where they are. The other piece brings its lead-in, its tail and its own sections, which count as put in last. Asking for a section that isn't there, or for every section of a name that none has, fails with `NoSection`, which has the `name` and the `count` of sections that have it.
 
+Two things can surprise you when sections share a name.
+- **A fill that brings a section of the same name renumbers the later ones.** If `fill` is itself named "chorus", `song.fit_in(fill, "chorus", 1).fit_in(fill, "chorus", 2)` fills the first chorus twice, and the second not at all. Give the fill another name, or use `fit_in_every`.
+- **Two layered sections of one name are each filled.** If a tune and a bass are each named "chorus" and then layered, an `_every` call adds the fill twice at once. Name just one of them, or name the piece after layering.
+
 ## Carrying on after a refusal
 `song = song.with_section(…) catch _ { continue }` copies the whole song on every call, refused or not, since the old song is needed if the call fails. Naming each of 20,000 bars that way takes about a minute. The same goes for `place_at`, `fit_in` and the `_every` calls, and for a song in an `edit` parameter, which outlives a refusal that's passed on.
 
@@ -254,6 +258,8 @@ A piece keeps all its events in memory, including each repeat, at about 110 byte
 A loop takes the memory of the repeat that covers it, even for the events that it leaves out, and stops the program in the same way, so limit a length that comes from outside too. It takes about a quarter longer than that repeat, or 25 ms for a million events. It compares each start with the exit, which can take several times as long as the repeat if the exit's terms outgrow 64 bits, though still no longer than a trim there. A loop is refused before any round is made, so a refusal only takes time for the piece itself.
 
 `song = song.then(bar)` only takes time for the bar's events, while a window looks at every event of the piece. With a million events, a window takes up to 40 ms, or 80 ms if it cuts them all, and the other calls up to 0.4 s. They take up to 1.5 s with times as fine as nanoseconds, whose products outgrow 64 bits.
+
+**Joining a bar onto the front of a song takes time for the whole song,** since `bar.then(song)` moves all of the song's events. So building a song from its end takes time in proportion to the square of its length, or 5 to 20 s for 10,000 bars of four events. Collect the bars in a list and join them from the first, which gives the same piece in milliseconds.
 
 A section takes about 140 bytes if its name is short, and a piece without any takes 24 bytes for their list. Naming and `place` only take time for what they add, unless the old piece is still needed and has to be copied (see "Carrying on after a refusal"). Picking a section looks at all of them, which takes 10 to 150 ms for a million, so to fill many, use an `_every` call, or loop over `sections()` with `place`. Fitting two events into each of a million bars takes under 0.5 s. An `_every` call that the system has no room for stops the program at once, as a repeat does.
 

@@ -92,6 +92,19 @@ test "only the sections that were there beforehand count" {
   expect song().fit_in_every(song(), "chorus").sections().size == 12
 }
 
+test "a fill that brings a section of the same name renumbers the later ones" {
+  roll = piece_of(0, 2, [note("roll", 0, 2)]).named("chorus")
+  filled = song().fit_in(roll, "chorus", 1).fit_in(roll, "chorus", 2)
+  expect filled == song().fit_in(roll, "chorus", 1).fit_in(roll, "chorus", 1)
+  expect shown(filled.section("chorus", 4)) == "chorus 12..16"
+}
+
+test "two layered sections of one name are each filled" {
+  layered = piece_of(0, 4, []).named("chorus").layer(piece_of(8, 12, []).named("chorus"))
+  expect events(layered.fit_in_every(fill(), "chorus"))
+    == "flam -1..0, flam -1..0, roll 0..4, roll 0..4"
+}
+
 test "the copies are put in in the order of the list, and not that of naming" {
   backward = song().reverse()
   expect backward.place_at_every(fill(), :start, "verse")
