@@ -436,10 +436,7 @@ pub proof fn multiples_never_go_back(a: Rational, step: Rational, count: Int) {
   require step.top > 0, count >= 0
   claim not a.plus(step.times(whole(count))).is_below(a)
 
-  prove step.times(whole(count)).top >= 0
-
   plus_keeps_order(step.times(whole(count)), whole(0), a)
-  plus_zero(a)
 }
 
 // Rounding a quotient up counts the multiples of the divisor, from 0, that are below the number.
