@@ -1,20 +1,9 @@
 // Adds to a long song, and carries on after each refusal. That mustn't take time for all of the
 // song's events on each call.
 
-import timelines { Event, Fraction, Piece }
-
-fn confirm(holds: Bool, rule: Str) {
-  if not holds { panic("broken: {rule}") }
-}
-
-fn groove() -> Piece<Text> {
-  Piece(Fraction(0), Fraction(4), [
-    Event<Text>("pickup", Fraction(-1, 2), Fraction(0)),
-    Event<Text>.instant("kick", Fraction(0)),
-    Event<Text>("cymbal", Fraction(1), Fraction(5)),
-    Event<Text>.instant("snare", Fraction(2)),
-  ])
-}
+import timelines { Fraction, Piece }
+import ./groove { groove }
+import ./helpers { confirm, shortest_of_five }
 
 // This takes a few milliseconds, so the limit leaves room for a slow machine.
 fn confirm_naming_each_bar() {
@@ -48,24 +37,28 @@ fn Call.make(self, edit song: Piece<Text>, fill: Piece<Text>, section: Str) {
   }
 }
 
-// Every other call is refused. Returns the shortest of a few runs, since a busy machine can hold up
-// any one, and the first may have to find room for the song to grow.
-fn Call.time_on(self, bars: Int) -> Duration {
-  var song = groove().repeat(bars).with_section("intro", Fraction(0), Fraction(4))
-  var shortest = 1h, refusals = 0
-  fill = groove()
-  for _ in 0..5 {
-    start = Clock.monotonic()
-    for at in 0..200 {
-      @make(edit song, fill, if at % 2 == 0 { "intro" } else { "outro" }) catch _ { refusals += 1 }
-    }
-
-    shortest = min(shortest, Clock.monotonic() - start)
+// Makes the call 200 times, of which every other should be refused. Returns how many were.
+fn Call.make_many(self, edit song: Piece<Text>, fill: Piece<Text>) -> Int {
+  var refusals = 0
+  for at in 0..200 {
+    @make(edit song, fill, if at % 2 == 0 { "intro" } else { "outro" }) catch _ { refusals += 1 }
   }
 
+  refusals
+}
+
+// The runs share one song, so only the first should have to find room for it to grow.
+fn Call.time_on(self, bars: Int) -> Duration {
+  var song = groove().repeat(bars).with_section("intro", Fraction(0), Fraction(4))
+  fill = groove()
+  taken = shortest_of_five(
+    () => @make_many(edit song, fill),
+    refusals => confirm(refusals == 100, "half are refused"),
+  )
+
   added = song.events().size - 4 * bars + song.sections().size - 1
-  confirm(refusals == 500 and added == if self is :name { 500 } else { 2000 }, "half are refused")
-  shortest
+  confirm(added == if self is :name { 500 } else { 2000 }, "the others are carried out")
+  taken
 }
 
 // One copy of the long song takes longer than all of the calls on the short one.

@@ -2,12 +2,9 @@
 // whole song for each bar would make this run for many minutes.
 
 import timelines { Event, Fraction, Piece }
+import ./helpers { confirm }
 
 const bars = 100_000
-
-fn confirm(holds: Bool, rule: Str) {
-  if not holds { panic("broken: {rule}") }
-}
 
 fn plain_bar() -> Piece<Int> {
   Piece(

@@ -3,6 +3,7 @@
 
 import big { Integer }
 import timelines { Event, Fraction, Piece }
+import ./helpers { confirm, shortest_of_five }
 
 const notes = 10_000
 
@@ -21,11 +22,11 @@ fn confirm_ramp() {
   start = Clock.monotonic()
   ramp = tempo_ramp()
   taken = Clock.monotonic() - start
-  if taken > 10s { panic("joining a tempo ramp took {taken}") }
+  confirm(taken <= 10s, "joining a tempo ramp took {taken}")
 
   // That's about 5,000 ln 3.
   seconds = ramp.length().to_float() else panic("the ramp is short")
-  if seconds.to_fixed(3) != "5493.395" { panic("the ramp lasts {seconds} s") }
+  confirm(seconds.to_fixed(3) == "5493.395", "the ramp lasts {seconds} s")
 }
 
 // Each way of bringing two times together.
@@ -49,18 +50,9 @@ fn Call.make(self, a: Fraction, b: Fraction) -> Fraction {
   }
 }
 
-// Returns the shortest of a few runs, since a busy machine can hold up any one.
 fn time_of<E>(work: fn() -> Integer fails E) -> Duration fails E {
-  var shortest = 1h, answers = List<Integer>()
-  for _ in 0..5 {
-    start = Clock.monotonic()
-    answers.push(work())
-    shortest = min(shortest, Clock.monotonic() - start)
-  }
-
-  // Using the answers keeps the work from being optimized away.
-  if answers.any(answer => answer != answers[0]) { panic("the runs disagree") }
-  shortest
+  expected = work()
+  shortest_of_five(work, answer => confirm(answer == expected, "the runs agree"))
 }
 
 // Combining a long time with a short one needs only some dozens of passes over the long one's
@@ -71,9 +63,7 @@ fn confirm_few_passes(long: Fraction, short: Fraction) {
   for call in Call.all {
     for (a, b) in [(long, short), (short, long)] {
       taken = time_of(() => call.make(a, b).numerator())
-      if taken > pass * 500 {
-        panic("{call.name} with {short} took {taken}, and a pass {pass}")
-      }
+      confirm(taken <= pass * 500, "{call.name} with {short} took {taken}, and a pass {pass}")
     }
   }
 }

@@ -2,12 +2,9 @@
 // this run for hours.
 
 import timelines { Event, Fraction, Piece }
+import ./helpers { confirm }
 
 const bars = 500_000
-
-fn confirm(holds: Bool, rule: Str) {
-  if not holds { panic("broken: {rule}") }
-}
 
 // The events are numbered as they're put in, and a thousand start on each beat.
 fn confirm_order() {

@@ -1,12 +1,8 @@
 // Tests looping a piece for a given length.
 
 import timelines { BadCount, BadLoop, Event, Fraction, Piece }
+import /test/groove { groove }
 import ./songs { events, marks, note, piece_of, sections, song }
-
-fn groove() -> Piece<Text> {
-  pickup = Event<Text>("pickup", Fraction(-1, 2), Fraction(0))
-  piece_of(0, 4, [pickup, note("kick", 0, 0), note("cymbal", 1, 5), note("snare", 2, 2)])
-}
 
 fn ending() -> Piece<Text> { piece_of(0, 4, [note("roll", 0, 4), note("crash", 4, 6)]) }
 
