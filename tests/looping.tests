@@ -2,11 +2,11 @@
 
 import timelines { BadCount, BadLoop, Event, Fraction, Piece }
 import /test/groove { groove }
-import ./songs { events, marks, note, piece_of, sections, song }
+import ./helpers { events, marks, piece_of, sections, song }
 
-fn ending() -> Piece<Text> { piece_of(0, 4, [note("roll", 0, 4), note("crash", 4, 6)]) }
+fn ending() -> Piece<Text> { piece_of("0 to 4", "roll 0..4, crash 4..6") }
 
-fn echo_piece() -> Piece<Text> { piece_of(0, 4, [note("a", 0, 1), note("echo", 9, 10)]) }
+fn echo_piece() -> Piece<Text> { piece_of("0 to 4", "a 0..1, echo 9..10") }
 
 fn ten_to_the_30() -> Fraction {
   Fraction(1_000_000_000_000_000).mul(Fraction(1_000_000_000_000_000))
@@ -40,22 +40,20 @@ test "a round that only just enters has its lead-in" {
 }
 
 test "a loop's length is counted from its entry" {
-  piece = Piece(Fraction(1), Fraction(5, 2), [note("a", 1, 2), note("b", 2, 3)])
+  piece = piece_of("1 to 5/2", "a 1..2, b 2..3")
   looped = piece.loop(Fraction(4))
   expect marks(looped) == "1 to 5"
   expect events(looped) == "a 1..2, b 2..3, a 5/2..7/2, b 7/2..9/2, a 4..5"
 }
 
 test "a loop's events count as put in round by round" {
-  piece = piece_of(0, 2, [note("x", 2, 3), note("y", 0, 1)])
+  piece = piece_of("0 to 2", "x 2..3, y 0..1")
   expect events(piece.loop(Fraction(5))) == "y 0..1, x 2..3, y 2..3, x 4..5, y 4..5"
 }
 
 test "what was partial stays so in a loop" {
   looped = groove().trim(Fraction(0), Fraction(3)).loop(Fraction(6))
-  expect events(looped) == "kick 0, cymbal 1..3 partial, snare 2, kick 4, cymbal 5..7 partial"
-  expect looped.events().filter(each => each.is_partial()).map(each => "{each.whole()}")
-    == ["1..5", "5..9"]
+  expect events(looped) == "kick 0, cymbal 1..3 of 1..5, snare 2, kick 4, cymbal 5..7 of 5..9"
 }
 
 test "a loop may be shorter than its piece, if everything starts in time" {
@@ -63,7 +61,7 @@ test "a loop may be shorter than its piece, if everything starts in time" {
 
   looped = groove().trim(to: Fraction(2)).loop(Fraction(2))
   expect marks(looped) == "0 to 2"
-  expect events(looped) == "pickup -1/2..0, kick 0, cymbal 1..2 partial"
+  expect events(looped) == "pickup -1/2..0, kick 0, cymbal 1..2 of 1..5"
 }
 
 test "a loop that would lose an event is refused" {
@@ -79,7 +77,7 @@ test "a loop may leave out a later round's copy" {
 }
 
 test "what would be lost goes by the loop's exit, and not by its length" {
-  piece = piece_of(10, 12, [note("x", 13, 14)])
+  piece = piece_of("10 to 12", "x 13..14")
   expect piece.loop(Fraction(3)) fails :too_short
 
   looped = piece.loop(Fraction(4))
@@ -89,13 +87,13 @@ test "what would be lost goes by the loop's exit, and not by its length" {
 test "a loop that would lose a section is refused" {
   expect groove().with_section("hit", Fraction(4), Fraction(4)).loop(Fraction(4)) fails :too_short
 
-  rest = piece_of(0, 4, []).with_section("tag", Fraction(3), Fraction(4))
+  rest = piece_of("0 to 4").with_section("tag", Fraction(3), Fraction(4))
   expect rest.loop(Fraction(3)) fails :too_short
   expect sections(rest.loop(Fraction(7))) == "tag 3..4"
 }
 
 test "a lead-in or a late event that's several rounds away goes by the same rules" {
-  piece = piece_of(0, 1, [note("late", 3, 4), note("early", -3, -2)])
+  piece = piece_of("0 to 1", "late 3..4, early -3..-2")
   expect events(piece.loop(Fraction(4)))
     == "early -3..-2, early -2..-1, early -1..0, early 0..1, late 3..4"
 }
@@ -118,7 +116,8 @@ test "the refusals of a loop can be told apart" {
 }
 
 test "the refusal for what would be lost comes last, and needs no memory for the rounds" {
-  piece = piece_of(0, 1, [Event<Text>.instant("far", ten_to_the_30().mul(Fraction(10)))])
+  far = Event<Text>.instant("far", ten_to_the_30().mul(Fraction(10)))
+  piece = Piece(Fraction(0), Fraction(1), [far])
   expect piece.loop(Fraction(100_000_000_000_000)) fails :too_short
   expect piece.loop(ten_to_the_30()) fails :too_many_rounds
   expect piece.loop(Fraction((1 << 48) + 1)) fails :too_many_rounds
@@ -129,12 +128,12 @@ test "the refusal for what would be lost comes last, and needs no memory for the
 test "a loop has too many rounds just when a repeat would" {
   // The fifth of a beat needs one more round, though nothing in it would start in time.
   past_limit = Fraction(1 << 48).add(Fraction(1, 5))
-  late = piece_of(0, 1, [note("late", 1, 1)])
+  late = piece_of("0 to 1", "late 1")
   expect late.loop(past_limit) fails :too_many_rounds
-  expect piece_of(0, 1, []).named("bar").loop(past_limit) fails :too_many_rounds
+  expect piece_of("0 to 1").named("bar").loop(past_limit) fails :too_many_rounds
   expect groove().loop(past_limit) fails :too_many_rounds
 
-  (rest, most) = (piece_of(0, 1, []), Fraction(Int.max_value()))
+  (rest, most) = (piece_of("0 to 1"), Fraction(Int.max_value()))
   expect rest.loop(most) == rest.repeat(Int.max_value())
   expect rest.loop(most.add(Fraction(1, 5))) fails :too_many_rounds
 }

@@ -1,14 +1,12 @@
 // Tests placing one piece on another, and fitting one into another's sections.
 
 import timelines { BackwardSpan, Event, Fraction, NoLength, NoSection, Piece }
-import ./songs { events, marks, note, piece_of, sections, shown, song }
+import ./helpers { events, events_text, marks, piece_of, section_text, sections, song }
 
-fn fill() -> Piece<Text> {
-  piece_of(0, 2, [Event<Text>("flam", Fraction(-1, 2), Fraction(0)), note("roll", 0, 2)])
-}
+fn fill() -> Piece<Text> { piece_of("0 to 2", "flam -1/2..0, roll 0..2") }
 
 // Both of its marks are at 0.
-fn bang() -> Piece<Text> { piece_of(0, 0, [note("bang", 0, 1)]) }
+fn bang() -> Piece<Text> { piece_of("0 to 0", "bang 0..1") }
 
 // The song, with a moment and a longer section that are both named "x".
 fn song_with_xs() -> Piece<Text> {
@@ -21,7 +19,7 @@ fn added(before: Piece<Text>, after: Piece<Text>) -> Text {
   old_events = before.events()
   expect marks(after) == marks(before) and after.sections() == before.sections()
   expect after.events().filter(each => old_events.has(each)) == old_events
-  events(piece_of(0, 0, after.events().filter(each => not old_events.has(each))))
+  events_text(after.events().filter(each => not old_events.has(each)))
 }
 
 test "a piece is placed with its entry on a time, or on either end of a section" {
@@ -31,13 +29,13 @@ test "a piece is placed with its entry on a time, or on either end of a section"
 }
 
 test "placing and fitting go by the other piece's marks, wherever they are" {
-  late = piece_of(10, 12, [note("lead-in", 9, 10), note("tail", 11, 13)])
+  late = piece_of("10 to 12", "lead-in 9..10, tail 11..13")
   expect added(song(), song().place(late, Fraction(-5))) == "lead-in -6..-5, tail -4..-2"
   expect added(song(), song().fit_in(late, "verse", 2)) == "lead-in 6..8, tail 10..14"
 }
 
 test "a piece whose exit comes first is mirrored to fit a section" {
-  backward = piece_of(2, 0, [note("a", 0, 1)])
+  backward = piece_of("2 to 0", "a 0..1")
   expect added(song(), song().fit_in(backward, "chorus", 1)) == "a 6..8"
 }
 
@@ -88,19 +86,19 @@ test "only the sections that were there beforehand count" {
   expect placed.events().size == 10
   expect sections(placed)
     == "verse 0..4, chorus 4..8, verse 8..12, chorus 8..10, chorus 12..16, chorus 16..18"
-  expect shown(placed.section("chorus", 2)) == "chorus 8..10"
+  expect section_text(placed.section("chorus", 2)) == "chorus 8..10"
   expect song().fit_in_every(song(), "chorus").sections().size == 12
 }
 
 test "a fill that brings a section of the same name renumbers the later ones" {
-  roll = piece_of(0, 2, [note("roll", 0, 2)]).named("chorus")
+  roll = piece_of("0 to 2", "roll 0..2").named("chorus")
   filled = song().fit_in(roll, "chorus", 1).fit_in(roll, "chorus", 2)
   expect filled == song().fit_in(roll, "chorus", 1).fit_in(roll, "chorus", 1)
-  expect shown(filled.section("chorus", 4)) == "chorus 12..16"
+  expect section_text(filled.section("chorus", 4)) == "chorus 12..16"
 }
 
 test "two layered sections of one name are each filled" {
-  layered = piece_of(0, 4, []).named("chorus").layer(piece_of(8, 12, []).named("chorus"))
+  layered = piece_of("0 to 4").named("chorus").layer(piece_of("8 to 12").named("chorus"))
   expect events(layered.fit_in_every(fill(), "chorus"))
     == "flam -1..0, flam -1..0, roll 0..4, roll 0..4"
 }
@@ -114,7 +112,7 @@ test "the copies are put in in the order of the list, and not that of naming" {
 }
 
 test "sections that share a name and a span each get a copy" {
-  twice = piece_of(0, 2, []).named("x").named("x")
+  twice = piece_of("0 to 2").named("x").named("x")
   expect events(twice.place_at_every(bang(), :end, "x")) == "bang 2..3, bang 2..3"
 }
 

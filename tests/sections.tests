@@ -1,11 +1,11 @@
 // Tests naming sections, arranging pieces that have them, and finding them again.
 
 import timelines { BackwardSpan, Fraction, NoSection, Piece }
-import ./songs { chorus, events, marks, note, piece_of, sections, shown, song, verse }
+import ./helpers { chorus, events, marks, piece_of, section_text, sections, song, verse }
 
 // A piece with marks at 0 and 4, no events, and these sections.
 fn outline(spans: [(Str, Int, Int)]) -> Piece<Text> {
-  var piece = piece_of(0, 4, [])
+  var piece = piece_of("0 to 4")
   for (name, start, end) in spans {
     piece = piece.with_section(name, Fraction(start), Fraction(end))
   }
@@ -21,8 +21,8 @@ test "a joined song knows where its verses and choruses are" {
 }
 
 test "naming changes no mark, event list or window, but makes a different piece" {
-  plain_verse = piece_of(0, 4, [note("v", 0, 4)])
-  plain_chorus = piece_of(0, 4, [note("pickup", -1, 0), note("c", 0, 5)])
+  plain_verse = piece_of("0 to 4", "v 0..4")
+  plain_chorus = piece_of("0 to 4", "pickup -1..0, c 0..5")
   plain = plain_verse.then(plain_chorus).then(plain_verse).then(plain_chorus)
   expect plain.sections().is_empty()
   expect plain != song()
@@ -38,9 +38,9 @@ test "a section can't end before it starts" {
 }
 
 test "a section that's given no times runs from the earlier mark to the later" {
-  expect sections(piece_of(4, 1, []).named("x")) == "x 1..4"
-  expect sections(piece_of(1, 4, []).named("x")) == "x 1..4"
-  expect sections(piece_of(2, 2, []).named("")) == " 2"
+  expect sections(piece_of("4 to 1").named("x")) == "x 1..4"
+  expect sections(piece_of("1 to 4").named("x")) == "x 1..4"
+  expect sections(piece_of("2 to 2").named("")) == " 2"
 }
 
 test "sections are listed by start, and ties in the order that they were put in" {
@@ -49,7 +49,7 @@ test "sections are listed by start, and ties in the order that they were put in"
 }
 
 test "layering keeps both pieces' sections, and setting the marks leaves them alone" {
-  layered = verse().layer(piece_of(-8, -2, []).named("drone"))
+  layered = verse().layer(piece_of("-8 to -2").named("drone"))
   expect sections(layered) == "verse 0..4, drone 0..6"
   expect layered.with_marks(Fraction(1), Fraction(2)).sections() == layered.sections()
 }
@@ -91,12 +91,13 @@ test "a partial section doesn't remember the span that it was cut from" {
 }
 
 test "a section is picked by its name, and its place among those of that name in the list" {
-  expect shown(song().section("chorus", 2)) == "chorus 12..16"
+  expect section_text(song().section("chorus", 2)) == "chorus 12..16"
   expect song().section("verse", 1) == song().sections()[0]
-  expect shown(song().reverse().section("chorus", 1)) == "chorus 0..4"
+  expect section_text(song().reverse().section("chorus", 1)) == "chorus 0..4"
 
   piece = outline([("x", 5, 6), ("y", 0, 1), ("x", 2, 9), ("x", 2, 2)])
-  expect [1, 2, 3].map(number => shown(piece.section("x", number))) == ["x 2..9", "x 2", "x 5..6"]
+  expect [1, 2, 3].map(number => section_text(piece.section("x", number)))
+    == ["x 2..9", "x 2", "x 5..6"]
 }
 
 test "picking a section that isn't there is refused, with the name and how many have it" {
@@ -110,7 +111,7 @@ test "picking a section that isn't there is refused, with the name and how many 
   expect song().section(each("", "chorus ", "chor"), 1) fails NoSection { count: 0, .. }
 
   trimmed = song().trim(Fraction(6), Fraction(12))
-  expect shown(trimmed.section("chorus", 1)) == "chorus 6..8 partial"
+  expect section_text(trimmed.section("chorus", 1)) == "chorus 6..8 partial"
   expect trimmed.section("chorus", 2) fails NoSection { name: "chorus", count: 1 }
 }
 
