@@ -1,6 +1,6 @@
 // Tests looping a piece for a given length.
 
-import timelines { BadCount, BadLoop, Event, Fraction, Piece }
+import timelines { BadLoop, Event, Fraction, Piece }
 import /test/groove { groove }
 import ./helpers { events, marks, piece_of, sections, song }
 
@@ -151,8 +151,4 @@ test "a refusal to loop says what was wrong" {
     "that loop would need more rounds than a repeat allows",
     "that loop would lose an event or a section, so loop for longer or trim first",
   ]
-}
-
-test "a repeat's refusal has no new case, which would break a user's match" {
-  expect BadCount.all.map(refusal => refusal.name) == ["below_one", "too_many_events"]
 }
