@@ -2,12 +2,15 @@
 // ticks, and makes its ticks finer whenever a step would need a fraction of one.
 
 import big { Integer }
-import timelines { Edge, Event, Fraction, NoLength, NoSection, Piece, Section, Span }
+import timelines {
+  BackwardSpan, BadCount, BadLoop, Edge, Event, Fraction, NoLength, NoSection, Piece, Section, Span,
+}
 
 // `whole` is the start and end that a partial note had before it was cut.
-data Note { name: Int, start: Integer, end: Integer, whole: (Integer, Integer)? = none }
+data Note { value: Int, start: Integer, end: Integer, whole: (Integer, Integer)? = none }
 
-// A section is modeled as a note, though only whether it has a `whole` is looked at.
+// A section is modeled as a note whose value is its name. Only whether it has a `whole` is looked
+// at.
 data Model {
   ticks_per_unit: Integer,
   entry: Integer,
@@ -15,6 +18,14 @@ data Model {
   notes: List<Note>,
   sections: List<Note>,
 }
+
+type Refusal =
+  | backward_span
+  | no_length
+  | no_section
+  | length_not_positive
+  | exit_not_after_entry
+  | too_short
 
 // Generated times are in thirds, and close together so that they often coincide.
 type Thirds = Int where -6 <= it <= 6
@@ -26,8 +37,8 @@ type Notes = List<(Thirds, Length)> where it.size <= 4
 type Rounds = Int where -1 <= it <= 9
 
 // There are few names for sections, so that they're often shared.
-type Name = Int where 0 <= it <= 1
-type Sections = List<(Name, Thirds, Length)> where it.size <= 3
+type SectionName = Int where 0 <= it <= 1
+type Sections = List<(SectionName, Thirds, Length)> where it.size <= 3
 
 data Sketch { entry: Thirds, exit: Thirds, notes: Notes, sections: Sections = [] }
 
@@ -52,22 +63,30 @@ type Step =
   | trim_from(Thirds)
   | trim_to(Thirds)
   | remake_from_window(Thirds, Length)
-  | name(Name)
-  | name_span(Name, Thirds, Thirds)
+  | name(SectionName)
+  | name_span(SectionName, Thirds, Thirds)
   | place(Sketch, Thirds)
   | place_onto(Sketch, Thirds)
-  | place_at(Sketch, Edge, Name, Pick)
-  | fit_in(Sketch, Name, Pick)
+  | place_at(Sketch, Edge, SectionName, Pick)
+  | fit_in(Sketch, SectionName, Pick)
 
 type Steps = List<Step> where it.size <= 6
 
+// Stretching by this fraction takes the times' terms past 64 bits, but leaves them near the
+// windows.
+const slight_top = Int.max_value()
+const slight_bottom = Int.max_value() - 2
+
+// Each step's new events get values of their own. The first piece's count from 0.
+fn first_value_of_step(at: Int) -> Int { 10 * (at + 1) }
+
 fn thirds(count: Int) -> Fraction { Fraction(count, 3) }
 
-// Notes are named from `first_name` up, so that a test can tell them apart.
-fn Sketch.piece(self, first_name: Int) -> Piece<Int> {
+// The events' values count up from `first_value`, so that a test can tell them apart.
+fn Sketch.piece(self, first_value: Int) -> Piece<Int> {
   var events = List<Event<Int>>()
   for at, (start, length) in @notes {
-    events.push(Event(first_name + at, thirds(start), thirds(start + length)))
+    events.push(Event(first_value + at, thirds(start), thirds(start + length)))
   }
 
   var piece = Piece(thirds(@entry), thirds(@exit), events)
@@ -78,10 +97,46 @@ fn Sketch.piece(self, first_name: Int) -> Piece<Int> {
   piece
 }
 
-fn Sketch.model(self, first_name: Int, ticks_per_unit: Integer) -> Model {
+// Makes the step's call to the package. Its new events have values from `first_value` up.
+fn Step.apply(self, piece: Piece<Int>, first_value: Int) -> Piece<Int> {
+  match self {
+    :join(next) => piece.then(next.piece(first_value))
+    :join_onto(first) => first.piece(first_value).then(piece)
+    :join_single(length) => piece.then(Piece.single(first_value, thirds(length)))
+    :join_rest(length) => piece.then(Piece.rest(thirds(length)))
+    :layer(other) => piece.layer(other.piece(first_value))
+    :layer_onto(base) => base.piece(first_value).layer(piece)
+    :mark(entry, exit) => piece.with_marks(thirds(entry), thirds(exit))
+    :repeat(count) => piece.repeat(count)
+    :loop_for(rounds) => piece.loop(piece.length().max(piece.length().neg()).mul(thirds(rounds)))
+    :stretch(factor) => piece.stretch(thirds(factor))
+    :stretch_slightly => piece.stretch(Fraction(slight_top, slight_bottom))
+    :reverse => piece.reverse()
+    :fit(entry, exit) => piece.fit(thirds(entry), thirds(exit))
+    :fit_to(other) => piece.fit_to(other.piece(first_value))
+    :trim(from, length) => piece.trim(thirds(from), thirds(from + length))
+    :trim_from(from) => piece.trim(from: thirds(from))
+    :trim_to(to) => piece.trim(to: thirds(to))
+    :remake_from_window(from, length) =>
+      Piece(piece.entry, piece.exit, piece.window(thirds(from), thirds(from + length)))
+    :name(name) => piece.named("{name}")
+    :name_span(name, start, end) => piece.with_section("{name}", thirds(start), thirds(end))
+    :place(other, time) => piece.place(other.piece(first_value), thirds(time))
+    :place_onto(base, time) => base.piece(first_value).place(piece, thirds(time))
+    :place_at(other, edge, name, :number(number)) =>
+      piece.place_at(other.piece(first_value), edge, "{name}", number)
+    :place_at(other, edge, name, :all) =>
+      piece.place_at_every(other.piece(first_value), edge, "{name}")
+    :fit_in(other, name, :number(number)) =>
+      piece.fit_in(other.piece(first_value), "{name}", number)
+    :fit_in(other, name, :all) => piece.fit_in_every(other.piece(first_value), "{name}")
+  }
+}
+
+fn Sketch.model(self, first_value: Int, ticks_per_unit: Integer) -> Model {
   var notes = List<Note>()
   for at, (start, length) in @notes {
-    notes.push(note_of(first_name + at, start, start + length, ticks_per_unit))
+    notes.push(note_of(first_value + at, start, start + length, ticks_per_unit))
   }
 
   Model {
@@ -95,8 +150,8 @@ fn Sketch.model(self, first_name: Int, ticks_per_unit: Integer) -> Model {
   }
 }
 
-fn note_of(name: Int, start: Int, end: Int, ticks_per_unit: Integer) -> Note {
-  Note { name, start: ticks(start, ticks_per_unit), end: ticks(end, ticks_per_unit) }
+fn note_of(value: Int, start: Int, end: Int, ticks_per_unit: Integer) -> Note {
+  Note { value, start: ticks(start, ticks_per_unit), end: ticks(end, ticks_per_unit) }
 }
 
 // A unit always has a multiple of 3 ticks.
@@ -115,13 +170,21 @@ fn Note.uncut(self) -> (Integer, Integer) { @whole else (@start, @end) }
 fn Note.retimed(self, change: fn(Integer) -> Integer) -> Note {
   (start, end) = earlier_first(change(@start), change(@end))
   whole = @whole.map(((first, last)) => earlier_first(change(first), change(last)))
-  Note { name: @name, start, end, whole }
+  Note { value: @value, start, end, whole }
 }
 
 fn Model.retimed(self, change: fn(Integer) -> Integer) -> Model {
   notes = @notes.map(note => note.retimed(change))
   sections = @sections.map(section => section.retimed(change))
   Model { ..self, entry: change(@entry), exit: change(@exit), notes, sections }
+}
+
+// The same piece, with `factor` ticks in place of each.
+fn Model.finer(self, factor: Int) -> Model {
+  Model {
+    ..@retimed(tick => tick.mul_int(factor)),
+    ticks_per_unit: @ticks_per_unit.mul_int(factor),
+  }
 }
 
 fn Model.entering_at(self, time: Integer) -> Model { @retimed(tick => tick.sub(@entry).add(time)) }
@@ -140,8 +203,16 @@ fn Model.layered(self, other: Model) -> Model {
   Model { ..@holding(moved), exit: if is_before(@exit, moved.exit) { moved.exit } else { @exit } }
 }
 
-// Returns none if no round would keep its copy of some note or section.
-fn Model.looped(self, length: Integer) -> Model? {
+fn Model.repeated(self, count: Int) -> Model {
+  var repeated = self
+  for _ in 1..count { repeated = repeated.joined(self) }
+  repeated
+}
+
+fn Model.looped(self, length: Integer) -> Model fails Refusal {
+  if length.sign() <= 0 { fail :length_not_positive }
+  if not is_before(@entry, @exit) { fail :exit_not_after_entry }
+
   exit = @entry.add(length)
   var looped = Model { ..self, exit, notes: [], sections: [] }, round = self
   var kept = Set<Int>()
@@ -155,7 +226,9 @@ fn Model.looped(self, length: Integer) -> Model? {
     round = round.entering_at(round.exit)
   }
 
-  if kept.size == @notes.size + @sections.size { looped } else { none }
+  // Some round has to have kept its copy of each note and section.
+  if kept.size != @notes.size + @sections.size { fail :too_short }
+  looped
 }
 
 fn Model.stretched(self, top: Integer, bottom: Integer) -> Model {
@@ -164,9 +237,13 @@ fn Model.stretched(self, top: Integer, bottom: Integer) -> Model {
   Model { ..scaled, ticks_per_unit: @ticks_per_unit.mul(bottom.abs()) }
 }
 
-fn Model.fitted(self, entry: Int, exit: Int) -> Model? {
+fn Model.reversed(self) -> Model {
+  Model { ..@retimed(tick => @entry.add(@exit).sub(tick)), entry: @entry, exit: @exit }
+}
+
+fn Model.fitted(self, entry: Int, exit: Int) -> Model fails Refusal {
   length = @exit.sub(@entry)
-  if length.is_zero() and entry != exit { return none }
+  if length.is_zero() and entry != exit { fail :no_length }
 
   scaled = if length.is_zero() {
     self
@@ -226,7 +303,7 @@ fn Model.is_at(self, tick: Integer, time: Fraction) -> Bool {
 // `in_piece` has each of the notes as it is in the event list.
 fn Model.lists(self, events: [Event<Int>], in_piece: [Note]) -> Bool {
   events.size == @notes.size and every at, note in @notes {
-    events[at].value == note.name
+    events[at].value == note.value
       and events[at].is_partial() == (note.whole is not none)
       and @is_at(note.start, events[at].span.start)
       and @is_at(note.end, events[at].span.end)
@@ -238,7 +315,7 @@ fn Model.lists(self, events: [Event<Int>], in_piece: [Note]) -> Bool {
 }
 
 fn Model.describes(self, modeled: Note, section: Section) -> Bool {
-  section.name == "{modeled.name}"
+  section.name == "{modeled.value}"
     and section.is_partial() == (modeled.whole is not none)
     and @is_at(modeled.start, section.span.start)
     and @is_at(modeled.end, section.span.end)
@@ -251,59 +328,93 @@ fn Model.lists_sections(self, sections: [Section]) -> Bool {
 
 // The sections of one name, in the order of the list.
 fn Model.named(self, name: Int) -> List<Note> {
-  by_start(@sections).filter(section => section.name == name)
+  by_start(@sections).filter(section => section.value == name)
 }
 
-fn Model.picked(self, name: Int, pick: Pick) -> List<Note> {
+fn Model.with_section(self, name: Int, start: Integer, end: Integer) -> Model fails Refusal {
+  if is_before(end, start) { fail :backward_span }
+  Model { ..self, sections: @sections + [Note { value: name, start, end }] }
+}
+
+fn Model.picked(self, name: Int, pick: Pick) -> List<Note> fails Refusal {
   found = @named(name)
   match pick {
-    :number(number) => if number <= found.size { [found[number - 1]] } else { [] }
-    :all => found
+    :number(number) if number <= found.size => [found[number - 1]]
+    :all if not found.is_empty() => found
+    else => fail :no_section
   }
 }
 
 fn Model.placed(self, other: Model, time: Integer) -> Model { @holding(other.entering_at(time)) }
 
-// Returns none if any fit would stretch a piece that has no length.
-fn Model.filled(self, other: Sketch, first_name: Int, targets: [Note]) -> Model? {
-  length = other.exit - other.entry
-  if length == 0 {
-    var moved = self
-    for target in targets {
-      if target.start != target.end { return none }
-      moved = moved.placed(other.model(first_name, @ticks_per_unit), target.start)
-    }
-
-    return moved
+fn Model.placed_on_each(self, other: Model, edge: Edge, sections: [Note]) -> Model {
+  var placed = self
+  for section in sections {
+    placed = placed.placed(other, if edge is :start { section.start } else { section.end })
   }
 
-  // With ticks that much finer, each third of `other` takes as many as its target had.
-  var filled = @retimed(tick => tick.mul_int(length.abs()))
-  filled.ticks_per_unit = @ticks_per_unit.mul_int(length.abs())
-  for target in targets {
-    third = target.end.sub(target.start).mul_int(length.sign())
-    stretched = other.model(first_name, Integer.from_int(3)).retimed(tick => tick.mul(third))
-    filled = filled.placed(stretched, target.start.mul_int(length.abs()))
+  placed
+}
+
+fn Model.filled(self, other: Sketch, first_value: Int, sections: [Note]) -> Model fails Refusal {
+  length = other.exit - other.entry
+  if length == 0 {
+    if sections.any(section => section.start != section.end) { fail :no_length }
+    return @placed_on_each(other.model(first_value, @ticks_per_unit), :start, sections)
+  }
+
+  // With ticks that much finer, each third of `other` takes as many as its section had.
+  var filled = @finer(length.abs())
+  for section in sections {
+    third = section.end.sub(section.start).mul_int(length.sign())
+    stretched = other.model(first_value, Integer.from_int(3)).retimed(tick => tick.mul(third))
+    filled = filled.placed(stretched, section.start.mul_int(length.abs()))
   }
 
   filled
 }
 
-fn Pick.place(self, piece: Piece<Int>, other: Piece<Int>, edge: Edge, name: Int) -> Piece<Int> {
-  match self {
-    :number(number) => piece.place_at(other, edge, "{name}", number)
-    :all => piece.place_at_every(other, edge, "{name}")
+// What the step should make of the piece. Its new notes have values from `first_value` up.
+fn Model.after(self, step: Step, first_value: Int) -> Model fails Refusal {
+  unit = @ticks_per_unit
+  match step {
+    :join(next) => @joined(next.model(first_value, unit))
+    :join_onto(first) => first.model(first_value, unit).joined(self)
+    :join_single(length) =>
+      @joined(Sketch { entry: 0, exit: length, notes: [(0, length)] }.model(first_value, unit))
+    :join_rest(length) => Model { ..self, exit: @exit.add(ticks(length, unit)) }
+    :layer(other) => @layered(other.model(first_value, unit))
+    :layer_onto(base) => base.model(first_value, unit).layered(self)
+    :mark(entry, exit) => Model { ..self, entry: ticks(entry, unit), exit: ticks(exit, unit) }
+    :repeat(count) => @repeated(count)
+    // With ticks three times as fine, a third of a round takes as many as a round did.
+    :loop_for(rounds) => @finer(3).looped(@exit.sub(@entry).abs().mul_int(rounds))
+    :stretch(factor) => @stretched(Integer.from_int(factor), Integer.from_int(3))
+    :stretch_slightly => @stretched(Integer.from_int(slight_top), Integer.from_int(slight_bottom))
+    :reverse => @reversed()
+    :fit(entry, exit) => @fitted(entry, exit)
+    :fit_to(other) => @fitted(other.entry, other.exit)
+    :trim(from, length) => @trimmed(from, from + length)
+    :trim_from(from) => @trimmed(from, none)
+    :trim_to(to) => @trimmed(none, to)
+    :remake_from_window(from, length) => Model {
+      ..@ordered().trimmed(from, from + length),
+      sections: [],
+    }
+    :name(name) => {
+      (start, end) = earlier_first(@entry, @exit)
+      @with_section(name, start, end)
+    }
+    :name_span(name, start, end) => @with_section(name, ticks(start, unit), ticks(end, unit))
+    :place(other, time) => @placed(other.model(first_value, unit), ticks(time, unit))
+    :place_onto(base, time) => base.model(first_value, unit).placed(self, ticks(time, unit))
+    :place_at(other, edge, name, pick) =>
+      @placed_on_each(other.model(first_value, unit), edge, @picked(name, pick))
+    :fit_in(other, name, pick) => @filled(other, first_value, @picked(name, pick))
   }
 }
 
-fn Pick.fit(self, piece: Piece<Int>, other: Piece<Int>, name: Int) -> Piece<Int> {
-  match self {
-    :number(number) => piece.fit_in(other, "{name}", number)
-    :all => piece.fit_in_every(other, "{name}")
-  }
-}
-
-fn check_picks(piece: Piece<Int>, model: Model, name: Name) {
+fn check_picks(piece: Piece<Int>, model: Model, name: SectionName) {
   found = model.named(name)
   for at, modeled in found.first_items(5) {
     expect model.describes(modeled, piece.section("{name}", at + 1))
@@ -317,163 +428,38 @@ fn check_picks(piece: Piece<Int>, model: Model, name: Name) {
   panic("a section past the last was picked")
 }
 
-// `length` and `length_in_ticks` are the same length.
-fn take_loop(
-  length: Fraction,
-  length_in_ticks: Integer,
+// Makes a change to the piece and to the model, or expects both to refuse it for the same reason.
+fn change_both(
   edit piece: Piece<Int>,
   edit model: Model,
+  change: fn(
+    Piece<Int>,
+  ) -> Piece<Int> fails BackwardSpan | BadCount | BadLoop | NoLength | NoSection,
+  modeled: fn(Model) -> Model fails Refusal,
 ) {
-  if length_in_ticks.sign() <= 0 {
-    expect piece.loop(length) fails :length_not_positive
-  } else if not is_before(model.entry, model.exit) {
-    expect piece.loop(length) fails :exit_not_after_entry
-  } else if model.looped(length_in_ticks) is some(looped) {
-    piece = piece.loop(length)
-    model = looped
-  } else {
-    expect piece.loop(length) fails :too_short
+  model = modeled(model) catch refusal {
+    match refusal {
+      :backward_span => expect change(piece) fails BackwardSpan { .. }
+      :no_length => expect change(piece) fails NoLength { .. }
+      :no_section => expect change(piece) fails NoSection { .. }
+      :length_not_positive => expect change(piece) fails :length_not_positive
+      :exit_not_after_entry => expect change(piece) fails :exit_not_after_entry
+      :too_short => expect change(piece) fails :too_short
+    }
+
+    return
   }
+
+  piece = change(piece)
 }
 
-fn take_step(step: Step, name: Int, edit piece: Piece<Int>, edit model: Model) {
-  match step {
-    :join(next) => {
-      piece = piece.then(next.piece(name))
-      model = model.joined(next.model(name, model.ticks_per_unit))
-    }
-    :join_onto(first) => {
-      piece = first.piece(name).then(piece)
-      model = first.model(name, model.ticks_per_unit).joined(model)
-    }
-    :join_single(length) => {
-      piece = piece.then(Piece.single(name, thirds(length)))
-      single = Sketch { entry: 0, exit: length, notes: [(0, length)] }
-      model = model.joined(single.model(name, model.ticks_per_unit))
-    }
-    :join_rest(length) => {
-      piece = piece.then(Piece.rest(thirds(length)))
-      model.exit = model.exit.add(ticks(length, model.ticks_per_unit))
-    }
-    :layer(other) => {
-      piece = piece.layer(other.piece(name))
-      model = model.layered(other.model(name, model.ticks_per_unit))
-    }
-    :layer_onto(base) => {
-      piece = base.piece(name).layer(piece)
-      model = base.model(name, model.ticks_per_unit).layered(model)
-    }
-    :mark(entry, exit) => {
-      piece = piece.with_marks(thirds(entry), thirds(exit))
-      model.entry = ticks(entry, model.ticks_per_unit)
-      model.exit = ticks(exit, model.ticks_per_unit)
-    }
-    :repeat(count) => {
-      piece = piece.repeat(count)
-      once = model
-      for _ in 1..count { model = model.joined(once) }
-    }
-    :loop_for(rounds) => {
-      // With ticks three times as fine, a third of a round takes as many as a round did.
-      length = piece.length().max(piece.length().neg()).mul(thirds(rounds))
-      length_in_ticks = model.exit.sub(model.entry).abs().mul_int(rounds)
-      model = model.retimed(tick => tick.mul_int(3))
-      model.ticks_per_unit = model.ticks_per_unit.mul_int(3)
-      take_loop(length, length_in_ticks, edit piece, edit model)
-    }
-    :stretch(factor) => {
-      piece = piece.stretch(thirds(factor))
-      model = model.stretched(Integer.from_int(factor), Integer.from_int(3))
-    }
-    // This takes the times' terms past 64 bits, but leaves them near the windows.
-    :stretch_slightly => {
-      (top, bottom) = (Int.max_value(), Int.max_value() - 2)
-      piece = piece.stretch(Fraction(top, bottom))
-      model = model.stretched(Integer.from_int(top), Integer.from_int(bottom))
-    }
-    :reverse => {
-      piece = piece.reverse()
-      mirrored = model.retimed(tick => model.entry.add(model.exit).sub(tick))
-      model = Model { ..mirrored, entry: model.entry, exit: model.exit }
-    }
-    :fit(entry, exit) => if model.fitted(entry, exit) is some(fitted) {
-      piece = piece.fit(thirds(entry), thirds(exit))
-      model = fitted
-    } else {
-      expect piece.fit(thirds(entry), thirds(exit)) fails NoLength { .. }
-    }
-    :fit_to(other) => if model.fitted(other.entry, other.exit) is some(fitted) {
-      piece = piece.fit_to(other.piece(name))
-      model = fitted
-    } else {
-      expect piece.fit_to(other.piece(name)) fails NoLength { .. }
-    }
-    :trim(from, length) => {
-      piece = piece.trim(thirds(from), thirds(from + length))
-      model = model.trimmed(from, from + length)
-    }
-    :trim_from(from) => {
-      piece = piece.trim(from: thirds(from))
-      model = model.trimmed(from, none)
-    }
-    :trim_to(to) => {
-      piece = piece.trim(to: thirds(to))
-      model = model.trimmed(none, to)
-    }
-    :remake_from_window(from, length) => {
-      piece = Piece(piece.entry, piece.exit, piece.window(thirds(from), thirds(from + length)))
-      model = Model { ..model.ordered().trimmed(from, from + length), sections: [] }
-    }
-    :place(other, time) => {
-      piece = piece.place(other.piece(name), thirds(time))
-      model =
-        model.placed(other.model(name, model.ticks_per_unit), ticks(time, model.ticks_per_unit))
-    }
-    :place_onto(base, time) => {
-      piece = base.piece(name).place(piece, thirds(time))
-      model =
-        base.model(name, model.ticks_per_unit).placed(model, ticks(time, model.ticks_per_unit))
-    }
-    :place_at(other, edge, section, pick) => {
-      targets = model.picked(section, pick)
-      if targets.is_empty() {
-        expect pick.place(piece, other.piece(name), edge, section) fails NoSection { .. }
-        return
-      }
-
-      piece = pick.place(piece, other.piece(name), edge, section)
-      for target in targets {
-        time = if edge is :start { target.start } else { target.end }
-        model = model.placed(other.model(name, model.ticks_per_unit), time)
-      }
-    }
-    :fit_in(other, section, pick) => {
-      targets = model.picked(section, pick)
-      if targets.is_empty() {
-        expect pick.fit(piece, other.piece(name), section) fails NoSection { .. }
-      } else if model.filled(other, name, targets) is some(filled) {
-        piece = pick.fit(piece, other.piece(name), section)
-        model = filled
-      } else {
-        expect pick.fit(piece, other.piece(name), section) fails NoLength { .. }
-      }
-    }
-    :name(section) => {
-      piece = piece.named("{section}")
-      (start, end) = earlier_first(model.entry, model.exit)
-      model.sections.push(Note { name: section, start, end })
-    }
-    :name_span(section, start, end) => if start <= end {
-      piece = piece.with_section("{section}", thirds(start), thirds(end))
-      model.sections.push(note_of(section, start, end, model.ticks_per_unit))
-    } else {
-      expect piece.with_section(
-        "{section}",
-        thirds(start),
-        thirds(end),
-      ) fails timelines.BackwardSpan { .. }
-    }
-  }
+fn take_step(step: Step, first_value: Int, edit piece: Piece<Int>, edit model: Model) {
+  change_both(
+    edit piece,
+    edit model,
+    before => step.apply(before, first_value),
+    before => before.after(step, first_value),
+  )
 }
 
 test "any arrangement, and any window of it, agree with the model" (
@@ -484,7 +470,7 @@ test "any arrangement, and any window of it, agree with the model" (
 ) {
   var piece = first.piece(0), model = first.model(0, Integer.from_int(3))
   for at, step in steps {
-    take_step(step, 10 * (at + 1), edit piece, edit model)
+    take_step(step, first_value_of_step(at), edit piece, edit model)
     expect model.is_at(model.entry, piece.entry) and model.is_at(model.exit, piece.exit)
 
     (listed, to) = (model.ordered(), from + length)
@@ -503,7 +489,13 @@ test "a loop of any length agrees with the model, even if the piece has been tri
   var piece = sketch.piece(0).trim(from.map(count => thirds(count)))
   var model = sketch.model(0, Integer.from_int(3)).trimmed(from, none)
   length = each(-1..=14)
-  take_loop(thirds(length), Integer.from_int(length), edit piece, edit model)
+  change_both(
+    edit piece,
+    edit model,
+    before => before.loop(thirds(length)),
+    before => before.looped(Integer.from_int(length)),
+  )
+
   expect model.is_at(model.entry, piece.entry) and model.is_at(model.exit, piece.exit)
 
   listed = model.ordered()
@@ -517,7 +509,7 @@ test "a loop is never too short once its piece has been trimmed at its exit" (sk
   exit = sketch.entry + length
   looped = sketch.piece(0).trim(to: thirds(exit)).loop(thirds(length))
   model = sketch.model(0, Integer.from_int(3)).trimmed(none, exit).looped(Integer.from_int(length))
-  listed = model?.ordered() else panic("the model lost something")
+  listed = model.ordered()
   expect listed.lists(looped.events(), listed.notes) and listed.lists_sections(looped.sections())
 }
 
@@ -526,7 +518,7 @@ test "no step but a trim loses an event or a section" (first: Sketch, steps: Ste
   var piece = first.piece(0), model = first.model(0, Integer.from_int(3))
   for at, step in steps {
     earlier = tally(piece)
-    take_step(step, 10 * (at + 1), edit piece, edit model)
+    take_step(step, first_value_of_step(at), edit piece, edit model)
     if step is :trim(_, _) | :trim_from(_) | :trim_to(_) | :remake_from_window(_, _) { continue }
 
     later = tally(piece)
@@ -615,7 +607,9 @@ test "wherever the windows' edges are, each event of any arrangement starts once
   has_edges_on_events: Bool,
 ) {
   var piece = first.piece(0), model = first.model(0, Integer.from_int(3))
-  for at, step in steps { take_step(step, 10 * (at + 1), edit piece, edit model) }
+  for at, step in steps {
+    take_step(step, first_value_of_step(at), edit piece, edit model)
+  }
 
   listed = piece.events()
   var times = edges.map(edge => thirds(edge))
