@@ -2,6 +2,7 @@
 
 import timelines { Fraction, Piece }
 import ./helpers { marks_and_events, phrase, piece_of }
+import ./steps { Sketch }
 
 test "joining overlaps a tail with a lead-in" {
   expect marks_and_events(phrase().then(phrase()))
@@ -45,4 +46,13 @@ test "joining the two parts of an event doesn't merge them" {
   first = note.trim(to: Fraction(1, 4)).with_marks(Fraction(0), Fraction(1, 4))
   second = note.trim(from: Fraction(1, 4)).with_marks(Fraction(1, 4), Fraction(1))
   expect marks_and_events(first.then(second)) == "[0 to 1] note 0..1/4 of 0..1, note 1/4..1 of 0..1"
+}
+
+test "it doesn't matter how joins are grouped, sections included" (
+  x: Sketch,
+  y: Sketch,
+  z: Sketch,
+) {
+  (a, b, c) = (x.piece(0), y.piece(10).trim(to: Fraction(1, 2)), z.piece(20).trim(Fraction(0)))
+  expect a.then(b).then(c) == a.then(b.then(c))
 }

@@ -3,7 +3,11 @@
 
 import big { Integer }
 import timelines {
-  BackwardSpan, BadCount, BadLoop, Edge, Event, Fraction, NoLength, NoSection, Piece, Section, Span,
+  BackwardSpan, BadCount, BadLoop, Edge, Event, Fraction, NoLength, NoSection, Piece, Section,
+}
+import ./steps {
+  Length, Pick, SectionName, Sketch, Step, Steps, Thirds, first_value_of_step, slight_bottom,
+  slight_top, thirds,
 }
 
 // `whole` is the start and end that a partial note had before it was cut.
@@ -27,124 +31,18 @@ type Refusal =
   | exit_not_after_entry
   | too_short
 
-// Generated times are in thirds, and close together so that they often coincide.
-type Thirds = Int where -6 <= it <= 6
-type Length = Int where 0 <= it <= 6
-type Count = Int where 1 <= it <= 3
-type Notes = List<(Thirds, Length)> where it.size <= 4
-
-// A loop's length is in thirds of a round, so that even a very short piece needs few rounds.
-type Rounds = Int where -1 <= it <= 9
-
-// There are few names for sections, so that they're often shared.
-type SectionName = Int where 0 <= it <= 1
-type Sections = List<(SectionName, Thirds, Length)> where it.size <= 3
-
-data Sketch { entry: Thirds, exit: Thirds, notes: Notes, sections: Sections = [] }
-
-type Pick = number(Count) | all
-
-type Step =
-  | join(Sketch)
-  | join_onto(Sketch)
-  | join_single(Length)
-  | join_rest(Thirds)
-  | layer(Sketch)
-  | layer_onto(Sketch)
-  | mark(Thirds, Thirds)
-  | repeat(Count)
-  | loop_for(Rounds)
-  | stretch(Thirds)
-  | stretch_slightly
-  | reverse
-  | fit(Thirds, Thirds)
-  | fit_to(Sketch)
-  | trim(Thirds, Length)
-  | trim_from(Thirds)
-  | trim_to(Thirds)
-  | remake_from_window(Thirds, Length)
-  | name(SectionName)
-  | name_span(SectionName, Thirds, Thirds)
-  | place(Sketch, Thirds)
-  | place_onto(Sketch, Thirds)
-  | place_at(Sketch, Edge, SectionName, Pick)
-  | fit_in(Sketch, SectionName, Pick)
-
-type Steps = List<Step> where it.size <= 6
-
-// Stretching by this fraction takes the times' terms past 64 bits, but leaves them near the
-// windows.
-const slight_top = Int.max_value()
-const slight_bottom = Int.max_value() - 2
-
-// Each step's new events get values of their own. The first piece's count from 0.
-fn first_value_of_step(at: Int) -> Int { 10 * (at + 1) }
-
-fn thirds(count: Int) -> Fraction { Fraction(count, 3) }
-
-// The events' values count up from `first_value`, so that a test can tell them apart.
-fn Sketch.piece(self, first_value: Int) -> Piece<Int> {
-  var events = List<Event<Int>>()
-  for at, (start, length) in @notes {
-    events.push(Event(first_value + at, thirds(start), thirds(start + length)))
-  }
-
-  var piece = Piece(thirds(@entry), thirds(@exit), events)
-  for (name, start, length) in @sections {
-    piece = piece.with_section("{name}", thirds(start), thirds(start + length))
-  }
-
-  piece
-}
-
-// Makes the step's call to the package. Its new events have values from `first_value` up.
-fn Step.apply(self, piece: Piece<Int>, first_value: Int) -> Piece<Int> {
-  match self {
-    :join(next) => piece.then(next.piece(first_value))
-    :join_onto(first) => first.piece(first_value).then(piece)
-    :join_single(length) => piece.then(Piece.single(first_value, thirds(length)))
-    :join_rest(length) => piece.then(Piece.rest(thirds(length)))
-    :layer(other) => piece.layer(other.piece(first_value))
-    :layer_onto(base) => base.piece(first_value).layer(piece)
-    :mark(entry, exit) => piece.with_marks(thirds(entry), thirds(exit))
-    :repeat(count) => piece.repeat(count)
-    :loop_for(rounds) => piece.loop(piece.length().max(piece.length().neg()).mul(thirds(rounds)))
-    :stretch(factor) => piece.stretch(thirds(factor))
-    :stretch_slightly => piece.stretch(Fraction(slight_top, slight_bottom))
-    :reverse => piece.reverse()
-    :fit(entry, exit) => piece.fit(thirds(entry), thirds(exit))
-    :fit_to(other) => piece.fit_to(other.piece(first_value))
-    :trim(from, length) => piece.trim(thirds(from), thirds(from + length))
-    :trim_from(from) => piece.trim(from: thirds(from))
-    :trim_to(to) => piece.trim(to: thirds(to))
-    :remake_from_window(from, length) =>
-      Piece(piece.entry, piece.exit, piece.window(thirds(from), thirds(from + length)))
-    :name(name) => piece.named("{name}")
-    :name_span(name, start, end) => piece.with_section("{name}", thirds(start), thirds(end))
-    :place(other, time) => piece.place(other.piece(first_value), thirds(time))
-    :place_onto(base, time) => base.piece(first_value).place(piece, thirds(time))
-    :place_at(other, edge, name, :number(number)) =>
-      piece.place_at(other.piece(first_value), edge, "{name}", number)
-    :place_at(other, edge, name, :all) =>
-      piece.place_at_every(other.piece(first_value), edge, "{name}")
-    :fit_in(other, name, :number(number)) =>
-      piece.fit_in(other.piece(first_value), "{name}", number)
-    :fit_in(other, name, :all) => piece.fit_in_every(other.piece(first_value), "{name}")
-  }
-}
-
-fn Sketch.model(self, first_value: Int, ticks_per_unit: Integer) -> Model {
+fn Model.of(sketch: Sketch, first_value: Int, ticks_per_unit: Integer) -> Model {
   var notes = List<Note>()
-  for at, (start, length) in @notes {
+  for at, (start, length) in sketch.notes {
     notes.push(note_of(first_value + at, start, start + length, ticks_per_unit))
   }
 
   Model {
     ticks_per_unit,
-    entry: ticks(@entry, ticks_per_unit),
-    exit: ticks(@exit, ticks_per_unit),
+    entry: ticks(sketch.entry, ticks_per_unit),
+    exit: ticks(sketch.exit, ticks_per_unit),
     notes,
-    sections: @sections.map(
+    sections: sketch.sections.map(
       ((name, start, length)) => note_of(name, start, start + length, ticks_per_unit)
     ),
   }
@@ -360,14 +258,14 @@ fn Model.filled(self, other: Sketch, first_value: Int, sections: [Note]) -> Mode
   length = other.exit - other.entry
   if length == 0 {
     if sections.any(section => section.start != section.end) { fail :no_length }
-    return @placed_on_each(other.model(first_value, @ticks_per_unit), :start, sections)
+    return @placed_on_each(Model.of(other, first_value, @ticks_per_unit), :start, sections)
   }
 
   // With ticks that much finer, each third of `other` takes as many as its section had.
   var filled = @finer(length.abs())
   for section in sections {
     third = section.end.sub(section.start).mul_int(length.sign())
-    stretched = other.model(first_value, Integer.from_int(3)).retimed(tick => tick.mul(third))
+    stretched = Model.of(other, first_value, Integer.from_int(3)).retimed(tick => tick.mul(third))
     filled = filled.placed(stretched, section.start.mul_int(length.abs()))
   }
 
@@ -378,13 +276,13 @@ fn Model.filled(self, other: Sketch, first_value: Int, sections: [Note]) -> Mode
 fn Model.after(self, step: Step, first_value: Int) -> Model fails Refusal {
   unit = @ticks_per_unit
   match step {
-    :join(next) => @joined(next.model(first_value, unit))
-    :join_onto(first) => first.model(first_value, unit).joined(self)
+    :join(next) => @joined(Model.of(next, first_value, unit))
+    :join_onto(first) => Model.of(first, first_value, unit).joined(self)
     :join_single(length) =>
-      @joined(Sketch { entry: 0, exit: length, notes: [(0, length)] }.model(first_value, unit))
+      @joined(Model.of(Sketch { entry: 0, exit: length, notes: [(0, length)] }, first_value, unit))
     :join_rest(length) => Model { ..self, exit: @exit.add(ticks(length, unit)) }
-    :layer(other) => @layered(other.model(first_value, unit))
-    :layer_onto(base) => base.model(first_value, unit).layered(self)
+    :layer(other) => @layered(Model.of(other, first_value, unit))
+    :layer_onto(base) => Model.of(base, first_value, unit).layered(self)
     :mark(entry, exit) => Model { ..self, entry: ticks(entry, unit), exit: ticks(exit, unit) }
     :repeat(count) => @repeated(count)
     // With ticks three times as fine, a third of a round takes as many as a round did.
@@ -406,10 +304,10 @@ fn Model.after(self, step: Step, first_value: Int) -> Model fails Refusal {
       @with_section(name, start, end)
     }
     :name_span(name, start, end) => @with_section(name, ticks(start, unit), ticks(end, unit))
-    :place(other, time) => @placed(other.model(first_value, unit), ticks(time, unit))
-    :place_onto(base, time) => base.model(first_value, unit).placed(self, ticks(time, unit))
+    :place(other, time) => @placed(Model.of(other, first_value, unit), ticks(time, unit))
+    :place_onto(base, time) => Model.of(base, first_value, unit).placed(self, ticks(time, unit))
     :place_at(other, edge, name, pick) =>
-      @placed_on_each(other.model(first_value, unit), edge, @picked(name, pick))
+      @placed_on_each(Model.of(other, first_value, unit), edge, @picked(name, pick))
     :fit_in(other, name, pick) => @filled(other, first_value, @picked(name, pick))
   }
 }
@@ -468,7 +366,7 @@ test "any arrangement, and any window of it, agree with the model" (
   from: Thirds,
   length: Length,
 ) {
-  var piece = first.piece(0), model = first.model(0, Integer.from_int(3))
+  var piece = first.piece(0), model = Model.of(first, 0, Integer.from_int(3))
   for at, step in steps {
     take_step(step, first_value_of_step(at), edit piece, edit model)
     expect model.is_at(model.entry, piece.entry) and model.is_at(model.exit, piece.exit)
@@ -487,7 +385,7 @@ test "a loop of any length agrees with the model, even if the piece has been tri
   from: Thirds?,
 ) {
   var piece = sketch.piece(0).trim(from.map(count => thirds(count)))
-  var model = sketch.model(0, Integer.from_int(3)).trimmed(from, none)
+  var model = Model.of(sketch, 0, Integer.from_int(3)).trimmed(from, none)
   length = each(-1..=14)
   change_both(
     edit piece,
@@ -508,131 +406,8 @@ test "a loop is never too short once its piece has been trimmed at its exit" (sk
 
   exit = sketch.entry + length
   looped = sketch.piece(0).trim(to: thirds(exit)).loop(thirds(length))
-  model = sketch.model(0, Integer.from_int(3)).trimmed(none, exit).looped(Integer.from_int(length))
+  model =
+    Model.of(sketch, 0, Integer.from_int(3)).trimmed(none, exit).looped(Integer.from_int(length))
   listed = model.ordered()
   expect listed.lists(looped.events(), listed.notes) and listed.lists_sections(looped.sections())
-}
-
-// This goes by the piece alone, so it holds even if the model shares a mistake with the package.
-test "no step but a trim loses an event or a section" (first: Sketch, steps: Steps) {
-  var piece = first.piece(0), model = first.model(0, Integer.from_int(3))
-  for at, step in steps {
-    earlier = tally(piece)
-    take_step(step, first_value_of_step(at), edit piece, edit model)
-    if step is :trim(_, _) | :trim_from(_) | :trim_to(_) | :remake_from_window(_, _) { continue }
-
-    later = tally(piece)
-    for name, count in earlier { expect (later.get(name) else 0) >= count }
-  }
-}
-
-// Counts a piece's events of each value, and its sections of each name.
-fn tally(piece: Piece<Int>) -> Map<Text, Int> {
-  var counts = Map<Text, Int>()
-  for each in piece.events() { counts.increment("event {each.value}") }
-  for each in piece.sections() { counts.increment("section {each.name}") }
-  counts
-}
-
-test "it doesn't matter how joins are grouped, sections included" (
-  x: Sketch,
-  y: Sketch,
-  z: Sketch,
-) {
-  (a, b, c) = (x.piece(0), y.piece(10).trim(to: Fraction(1, 2)), z.piece(20).trim(Fraction(0)))
-  expect a.then(b).then(c) == a.then(b.then(c))
-}
-
-test "reversing twice changes nothing, and reversing a join swaps its sides" (
-  x: Sketch,
-  y: Sketch,
-) {
-  (a, b) = (x.piece(0), y.piece(10).trim(to: Fraction(1, 2)))
-  joined = a.then(b)
-  expect joined.reverse().reverse() == joined
-
-  swapped = b.reverse().then(a.reverse()).fit_to(joined)
-  expect Set.of(swapped.events()) == Set.of(joined.reverse().events())
-}
-
-test "a player that reads window after window starts each event once, and plays all of it" (
-  sketch: Sketch,
-  size: Count,
-) {
-  piece = sketch.piece(0)
-  var parts = List<Event<Int>>()
-  for at in -4..9 {
-    parts.append(piece.window(Fraction(at * size, 2), Fraction((at + 1) * size, 2)))
-  }
-
-  for each in piece.events() {
-    own = parts.filter(part => part.value == each.value)
-    expect own.count(part => part.span.start == part.whole().start) == 1
-    expect own.all(part => part.whole() == each.span and part.is_partial() == (own.size > 1))
-
-    var played = Fraction(0)
-    for part in own { played = played.add(part.span.length()) }
-    expect played == each.span.length()
-  }
-}
-
-fn is_within(inner: Span, outer: Span) -> Bool {
-  not inner.start.is_less_than(outer.start) and not outer.end.is_less_than(inner.end)
-}
-
-// Reads all of a piece. Edges that are equal make an empty window.
-fn read_through(piece: Piece<Int>, inner_edges: [Fraction]) -> List<Event<Int>> {
-  var edges = copy inner_edges
-  edges.sort_with((a, b) => a.is_less_than(b))
-
-  var first = edges.first() else Fraction(0), last = edges.last() else Fraction(0)
-  for each in piece.events() {
-    first = first.min(each.span.start)
-    last = last.max(each.span.end)
-  }
-
-  // The last window has to go past the end, since an instant may be there.
-  edges.insert(0, first)
-  edges.push(last.add(Fraction(1)))
-
-  var parts = List<Event<Int>>()
-  for at in 1..edges.size { parts.append(piece.window(edges[at - 1], edges[at])) }
-  parts
-}
-
-test "wherever the windows' edges are, each event of any arrangement starts once and ends once" (
-  first: Sketch,
-  steps: Steps,
-  edges: List<Thirds>,
-  has_edges_on_events: Bool,
-) {
-  var piece = first.piece(0), model = first.model(0, Integer.from_int(3))
-  for at, step in steps {
-    take_step(step, first_value_of_step(at), edit piece, edit model)
-  }
-
-  listed = piece.events()
-  var times = edges.map(edge => thirds(edge))
-  if has_edges_on_events {
-    for each in listed.first_items(4) { times.extend([each.span.start, each.span.end]) }
-  }
-
-  parts = read_through(piece, times)
-  for part in parts {
-    expect is_within(part.span, part.span_in_piece())
-    expect is_within(part.span_in_piece(), part.whole())
-  }
-
-  starts = parts.filter(part => part.span.start == part.span_in_piece().start)
-  expect starts.map(part => (part.value, part.span_in_piece()))
-    == listed.map(each => (each.value, each.span))
-
-  // Ends come in another order than the list's, so they're counted.
-  var ends = Map<(Int, Fraction), Int>(), listed_ends = Map<(Int, Fraction), Int>()
-  for part in parts {
-    if part.span.end == part.span_in_piece().end { ends.increment((part.value, part.span.end)) }
-  }
-
-  for each in listed { listed_ends.increment((each.value, each.span.end)) }
-  expect ends == listed_ends
 }

@@ -2,6 +2,7 @@
 
 import timelines { Fraction, NoLength, Piece }
 import ./helpers { marks_and_events, phrase, piece_of }
+import ./steps { Sketch }
 
 test "stretching keeps the entry still, and scales the lead-in and tail too" {
   piece = piece_of("1 to 2", "lead-in 3/4..1, tail 7/4..5/2")
@@ -39,4 +40,16 @@ test "a piece that has no length can be moved, but not stretched" {
   expect marks_and_events(accent.fit(Fraction(3), Fraction(3))) == "[3 to 3] swell 5/2..13/4"
   expect accent.fit_to(phrase()) fails NoLength { .. }
   expect accent.fit(Fraction(1), Fraction(0)) fails NoLength { .. }
+}
+
+test "reversing twice changes nothing, and reversing a join swaps its sides" (
+  x: Sketch,
+  y: Sketch,
+) {
+  (a, b) = (x.piece(0), y.piece(10).trim(to: Fraction(1, 2)))
+  joined = a.then(b)
+  expect joined.reverse().reverse() == joined
+
+  swapped = b.reverse().then(a.reverse()).fit_to(joined)
+  expect Set.of(swapped.events()) == Set.of(joined.reverse().events())
 }
