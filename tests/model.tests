@@ -1,21 +1,16 @@
-// Compares the package with a plain model, which shares no code with it. The model counts in whole
-// ticks, and makes its ticks finer whenever a step would need a fraction of one.
+// A plain model of a piece, which shares no code with the package. It counts in whole ticks, and
+// makes its ticks finer whenever a step would need a fraction of one.
 
 import big { Integer }
-import timelines {
-  BackwardSpan, BadCount, BadLoop, Edge, Event, Fraction, NoLength, NoSection, Piece, Section,
-}
-import ./steps {
-  Length, Pick, SectionName, Sketch, Step, Steps, Thirds, first_value_of_step, slight_bottom,
-  slight_top, thirds,
-}
+import timelines { Edge }
+import ./steps { Pick, Sketch, Step, slight_bottom, slight_top }
 
 // `whole` is the start and end that a partial note had before it was cut.
-data Note { value: Int, start: Integer, end: Integer, whole: (Integer, Integer)? = none }
+pub data Note { value: Int, start: Integer, end: Integer, whole: (Integer, Integer)? = none }
 
 // A section is modeled as a note whose value is its name. Only whether it has a `whole` is looked
 // at.
-data Model {
+pub data Model {
   ticks_per_unit: Integer,
   entry: Integer,
   exit: Integer,
@@ -23,7 +18,7 @@ data Model {
   sections: List<Note>,
 }
 
-type Refusal =
+pub type Refusal =
   | backward_span
   | no_length
   | no_section
@@ -31,7 +26,7 @@ type Refusal =
   | exit_not_after_entry
   | too_short
 
-fn Model.of(sketch: Sketch, first_value: Int, ticks_per_unit: Integer) -> Model {
+pub fn Model.of(sketch: Sketch, first_value: Int, ticks_per_unit: Integer) -> Model {
   var notes = List<Note>()
   for at, (start, length) in sketch.notes {
     notes.push(note_of(first_value + at, start, start + length, ticks_per_unit))
@@ -63,7 +58,7 @@ fn earlier_first(a: Integer, b: Integer) -> (Integer, Integer) {
   if is_before(b, a) { (b, a) } else { (a, b) }
 }
 
-fn Note.uncut(self) -> (Integer, Integer) { @whole else (@start, @end) }
+pub fn Note.uncut(self) -> (Integer, Integer) { @whole else (@start, @end) }
 
 fn Note.retimed(self, change: fn(Integer) -> Integer) -> Note {
   (start, end) = earlier_first(change(@start), change(@end))
@@ -107,7 +102,7 @@ fn Model.repeated(self, count: Int) -> Model {
   repeated
 }
 
-fn Model.looped(self, length: Integer) -> Model fails Refusal {
+pub fn Model.looped(self, length: Integer) -> Model fails Refusal {
   if length.sign() <= 0 { fail :length_not_positive }
   if not is_before(@entry, @exit) { fail :exit_not_after_entry }
 
@@ -152,7 +147,7 @@ fn Model.fitted(self, entry: Int, exit: Int) -> Model fails Refusal {
   scaled.entering_at(ticks(entry, scaled.ticks_per_unit))
 }
 
-fn Model.trimmed(self, first: Int?, last: Int?) -> Model {
+pub fn Model.trimmed(self, first: Int?, last: Int?) -> Model {
   Model { ..self, notes: @parts(@notes, first, last), sections: @parts(@sections, first, last) }
 }
 
@@ -177,11 +172,11 @@ fn Model.parts(self, uncut: [Note], first: Int?, last: Int?) -> List<Note> {
 }
 
 // The notes that a trim would keep some of, as they are before it.
-fn Model.meeting(self, first: Int, last: Int) -> List<Note> {
+pub fn Model.meeting(self, first: Int, last: Int) -> List<Note> {
   @notes.filter(note => not @parts([note], first, last).is_empty())
 }
 
-fn Model.ordered(self) -> Model {
+pub fn Model.ordered(self) -> Model {
   Model { ..self, notes: by_start(@notes), sections: by_start(@sections) }
 }
 
@@ -194,38 +189,8 @@ fn by_start(put_in: [Note]) -> List<Note> {
   notes
 }
 
-fn Model.is_at(self, tick: Integer, time: Fraction) -> Bool {
-  tick.mul(time.denominator()) == time.numerator().mul(@ticks_per_unit)
-}
-
-// `in_piece` has each of the notes as it is in the event list.
-fn Model.lists(self, events: [Event<Int>], in_piece: [Note]) -> Bool {
-  events.size == @notes.size and every at, note in @notes {
-    events[at].value == note.value
-      and events[at].is_partial() == (note.whole is not none)
-      and @is_at(note.start, events[at].span.start)
-      and @is_at(note.end, events[at].span.end)
-      and @is_at(in_piece[at].start, events[at].span_in_piece().start)
-      and @is_at(in_piece[at].end, events[at].span_in_piece().end)
-      and @is_at(note.uncut().0, events[at].whole().start)
-      and @is_at(note.uncut().1, events[at].whole().end)
-  }
-}
-
-fn Model.describes(self, modeled: Note, section: Section) -> Bool {
-  section.name == "{modeled.value}"
-    and section.is_partial() == (modeled.whole is not none)
-    and @is_at(modeled.start, section.span.start)
-    and @is_at(modeled.end, section.span.end)
-}
-
-fn Model.lists_sections(self, sections: [Section]) -> Bool {
-  sections.size == @sections.size
-    and every at, modeled in @sections { @describes(modeled, sections[at]) }
-}
-
 // The sections of one name, in the order of the list.
-fn Model.named(self, name: Int) -> List<Note> {
+pub fn Model.named(self, name: Int) -> List<Note> {
   by_start(@sections).filter(section => section.value == name)
 }
 
@@ -273,7 +238,7 @@ fn Model.filled(self, other: Sketch, first_value: Int, sections: [Note]) -> Mode
 }
 
 // What the step should make of the piece. Its new notes have values from `first_value` up.
-fn Model.after(self, step: Step, first_value: Int) -> Model fails Refusal {
+pub fn Model.after(self, step: Step, first_value: Int) -> Model fails Refusal {
   unit = @ticks_per_unit
   match step {
     :join(next) => @joined(Model.of(next, first_value, unit))
@@ -310,104 +275,4 @@ fn Model.after(self, step: Step, first_value: Int) -> Model fails Refusal {
       @placed_on_each(Model.of(other, first_value, unit), edge, @picked(name, pick))
     :fit_in(other, name, pick) => @filled(other, first_value, @picked(name, pick))
   }
-}
-
-fn check_picks(piece: Piece<Int>, model: Model, name: SectionName) {
-  found = model.named(name)
-  for at, modeled in found.first_items(5) {
-    expect model.describes(modeled, piece.section("{name}", at + 1))
-  }
-
-  _ = piece.section("{name}", found.size + 1) catch refusal {
-    expect refusal == NoSection { name: "{name}", count: found.size }
-    return
-  }
-
-  panic("a section past the last was picked")
-}
-
-// Makes a change to the piece and to the model, or expects both to refuse it for the same reason.
-fn change_both(
-  edit piece: Piece<Int>,
-  edit model: Model,
-  change: fn(
-    Piece<Int>,
-  ) -> Piece<Int> fails BackwardSpan | BadCount | BadLoop | NoLength | NoSection,
-  modeled: fn(Model) -> Model fails Refusal,
-) {
-  model = modeled(model) catch refusal {
-    match refusal {
-      :backward_span => expect change(piece) fails BackwardSpan { .. }
-      :no_length => expect change(piece) fails NoLength { .. }
-      :no_section => expect change(piece) fails NoSection { .. }
-      :length_not_positive => expect change(piece) fails :length_not_positive
-      :exit_not_after_entry => expect change(piece) fails :exit_not_after_entry
-      :too_short => expect change(piece) fails :too_short
-    }
-
-    return
-  }
-
-  piece = change(piece)
-}
-
-fn take_step(step: Step, first_value: Int, edit piece: Piece<Int>, edit model: Model) {
-  change_both(
-    edit piece,
-    edit model,
-    before => step.apply(before, first_value),
-    before => before.after(step, first_value),
-  )
-}
-
-test "any arrangement, and any window of it, agree with the model" (
-  first: Sketch,
-  steps: Steps,
-  from: Thirds,
-  length: Length,
-) {
-  var piece = first.piece(0), model = Model.of(first, 0, Integer.from_int(3))
-  for at, step in steps {
-    take_step(step, first_value_of_step(at), edit piece, edit model)
-    expect model.is_at(model.entry, piece.entry) and model.is_at(model.exit, piece.exit)
-
-    (listed, to) = (model.ordered(), from + length)
-    expect listed.lists(piece.events(), listed.notes)
-    expect listed.lists_sections(piece.sections())
-    check_picks(piece, model, at % 2)
-    expect listed.trimmed(from, to)
-      .lists(piece.window(thirds(from), thirds(to)), listed.meeting(from, to))
-  }
-}
-
-test "a loop of any length agrees with the model, even if the piece has been trimmed" (
-  sketch: Sketch,
-  from: Thirds?,
-) {
-  var piece = sketch.piece(0).trim(from.map(count => thirds(count)))
-  var model = Model.of(sketch, 0, Integer.from_int(3)).trimmed(from, none)
-  length = each(-1..=14)
-  change_both(
-    edit piece,
-    edit model,
-    before => before.loop(thirds(length)),
-    before => before.looped(Integer.from_int(length)),
-  )
-
-  expect model.is_at(model.entry, piece.entry) and model.is_at(model.exit, piece.exit)
-
-  listed = model.ordered()
-  expect listed.lists(piece.events(), listed.notes) and listed.lists_sections(piece.sections())
-}
-
-test "a loop is never too short once its piece has been trimmed at its exit" (sketch: Sketch) {
-  length = each(1..=14)
-  if sketch.exit <= sketch.entry { return }
-
-  exit = sketch.entry + length
-  looped = sketch.piece(0).trim(to: thirds(exit)).loop(thirds(length))
-  model =
-    Model.of(sketch, 0, Integer.from_int(3)).trimmed(none, exit).looped(Integer.from_int(length))
-  listed = model.ordered()
-  expect listed.lists(looped.events(), listed.notes) and listed.lists_sections(looped.sections())
 }
