@@ -7,7 +7,8 @@
 pub module
 
 part joining, repeating, looping, scaling, trimming, listing, sections, placing
-part laws, playing, twins
+part proofs/joining, proofs/looping, proofs/listing, proofs/window_by_window
+part proofs/sections, proofs/twins
 
 must only panic explicitly
 must terminate

@@ -1,4 +1,5 @@
-// What a player sees if it reads a piece one window at a time. Nothing here is compiled.
+// Reading a piece one window at a time, as README.md's player does, starts and stops each event
+// just once. Nothing here is compiled.
 
 part of timelines
 
