@@ -43,7 +43,7 @@ fn with_shifted<T: Owned + Copy>(
   added: [Event<T>],
   offset: Fraction,
 ) -> List<Event<T>> {
-  claim is_extension(result, old events, added, offset.value())
+  claim are_overlaid(result, old events, added, offset.value())
 
   events.append(added.map(each => each.shift(offset)))
   events
@@ -55,17 +55,18 @@ fn with_shifted<T: Owned + Copy>(
 // moved to `time`.
 pub spec fn Piece.is_overlay(self, base: Piece<T>, added: Piece<T>, time: Rational) -> Bool {
   offset = time.minus(added.entry.value())
-  is_extension(@contents, base.contents, added.contents, offset)
-    and is_extension(@labels, base.labels, added.labels, offset)
+  are_overlaid(@contents, base.contents, added.contents, offset)
+    and are_overlaid(@labels, base.labels, added.labels, offset)
 }
 
-spec fn is_extension<T: Owned + Copy>(
+// Whether the events are those of `base`, and then those of `added`, `offset` later.
+spec fn are_overlaid<T: Owned + Copy>(
   events: [Event<T>],
   base: [Event<T>],
   added: [Event<T>],
   offset: Rational,
 ) -> Bool {
   events.size == base.size + added.size
-    and identical(events[..base.size], base)
+    and begins_with(events, base)
     and every at in base.size..events.size { events[at].is_shifted(added[at - base.size], offset) }
 }

@@ -5,9 +5,8 @@ part of timelines
 // Returns every event, in order of start. Those that start together come in the order that they
 // were put in.
 pub fn Piece.events(self) -> List<Event<T>> {
-  claim is_permutation(result, @contents)
+  claim are_in_order(result, @contents)
   claim every each in result { each.span_in_piece() == each.span }
-  claim if can_compare(@contents) { is_listing(result, @contents) }
 
   in_order(@contents)
 }

@@ -60,8 +60,8 @@ pub fn Piece.loop(self, length: Fraction) -> Piece<T> fails BadLoop {
 
 // Sets the exit of a repeat of `first`, and leaves out whatever starts there or later.
 fn Piece.ending_at(take self, exit: Fraction, first: Piece<T>) -> Piece<T> {
-  proved require @extends(first), first.starts_all_before(exit.value())
-  claim result.entry == old @entry, result.exit == exit, result.extends(first)
+  proved require @begins_with(first), first.starts_all_before(exit.value())
+  claim result.entry == old @entry, result.exit == exit, result.begins_with(first)
   claim identical(result.contents, starting_before(old @contents, exit.value()))
   claim identical(result.labels, starting_before(old @labels, exit.value()))
 
@@ -115,15 +115,6 @@ spec fn Piece.starts_all_before(self, time: Rational) -> Bool {
 
 spec fn all_start_before<T: Owned + Copy>(events: [Event<T>], time: Rational) -> Bool {
   every each in events { each.span.start.value().is_below(time) }
-}
-
-// Whether this piece has all the events and sections of `first`, as they were, before any others.
-spec fn Piece.extends(self, first: Piece<T>) -> Bool {
-  begins_with(@contents, first.contents) and begins_with(@labels, first.labels)
-}
-
-spec fn begins_with<T: Owned + Copy>(events: [Event<T>], first: [Event<T>]) -> Bool {
-  events.size >= first.size and identical(events[..first.size], first)
 }
 
 // Whether this piece holds just those events and sections of `longer` that start before its exit.

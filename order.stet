@@ -5,10 +5,9 @@ part proofs/order
 import ./event { Event }
 
 internal fn in_order<T: Owned + Copy>(take events: List<Event<T>>) -> List<Event<T>> {
-  claim is_permutation(result, old events)
-  claim if can_compare(old events) { is_listing(result, old events) }
+  claim are_in_order(result, old events)
 
-  // The proof stops at that condition, and the tests don't.
+  // The proof stops at `can_compare`, and the tests don't.
   tested claim every at in 1..result.size {
     not result[at].span.start.value().is_below(result[at - 1].span.start.value())
   }
@@ -22,6 +21,11 @@ internal fn in_order<T: Owned + Copy>(take events: List<Event<T>>) -> List<Event
 // `inline`, sorting takes a fifth longer.
 inline fn is_earlier<T: Owned + Copy>(a: Event<T>, b: Event<T>) -> Bool? {
   a.span.start.is_less_than(b.span.start)
+}
+
+// Whether `listed` has just the events, and has them in order if their starts can be compared.
+internal spec fn are_in_order<T: Owned + Copy>(listed: [Event<T>], events: [Event<T>]) -> Bool {
+  is_permutation(listed, events) and if can_compare(events) { is_listing(listed, events) }
 }
 
 // Whether `listed` has each of the events once, in order of start, with those that start together

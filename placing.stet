@@ -184,12 +184,7 @@ fn Piece.fit_in_span(edit self, other: Piece<T>, span: Span) fails NoLength {
 
 // Whether this piece has the marks of `base`, and has its events and sections as they were, first.
 spec fn Piece.keeps(self, base: Piece<T>) -> Bool {
-  @entry == base.entry
-    and @exit == base.exit
-    and @contents.size >= base.contents.size
-    and identical(@contents[..base.contents.size], base.contents)
-    and @labels.size >= base.labels.size
-    and identical(@labels[..base.labels.size], base.labels)
+  @entry == base.entry and @exit == base.exit and @begins_with(base)
 }
 
 spec fn Piece.is_placed(self, base: Piece<T>, added: Piece<T>, edge: Edge, span: Span) -> Bool {

@@ -73,9 +73,7 @@ spec fn is_repetition<T: Owned + Copy>(
   first: [Event<T>],
   period: Rational,
 ) -> Bool {
-  events.size >= first.size
-    and identical(events[..first.size], first)
-    and every at in first.size..events.size {
-      events[at].is_shifted(events[at - first.size], period)
-    }
+  begins_with(events, first) and every at in first.size..events.size {
+    events[at].is_shifted(events[at - first.size], period)
+  }
 }

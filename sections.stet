@@ -62,7 +62,7 @@ pub fn Piece.named(take self, take name: Text) -> Piece<T> {
 // Returns every section, in order of start. Those that start together come in the order that they
 // were put in.
 pub fn Piece.sections(self) -> List<Section> {
-  claim any listed: List<Event<Text>> { is_in_order(listed, @labels) and describe(result, listed) }
+  claim any listed: List<Event<Text>> { are_in_order(listed, @labels) and describe(result, listed) }
 
   in_order(@labels).map(label => Section.of(label))
 }
@@ -82,7 +82,7 @@ pub fn Piece.section(self, name: Str, number: Int) -> Section fails NoSection {
 
 fn Piece.labels_named(self, name: Str) -> List<Event<Text>> {
   claim result.size == @count_named(name), every label in result { label.value == name }
-  claim is_in_order(result, @labels.filter(label => label.value == name))
+  claim are_in_order(result, @labels.filter(label => label.value == name))
 
   in_order(@labels.filter(label => label.value == name))
 }
@@ -109,10 +109,6 @@ spec fn Piece.adds_section(
 }
 
 spec fn Piece.count_named(self, name: Str) -> Int { @labels.count(label => label.value == name) }
-
-spec fn is_in_order(listed: [Event<Text>], labels: [Event<Text>]) -> Bool {
-  is_permutation(listed, labels) and if can_compare(labels) { is_listing(listed, labels) }
-}
 
 spec fn Section.describes(self, label: Event<Text>) -> Bool {
   @name == label.value and @span == label.span and @is_partial() == label.is_partial()

@@ -15,7 +15,7 @@ must terminate
 
 import ./event { Window }
 import ./fraction
-import ./order { can_compare, in_order, is_listing }
+import ./order { are_in_order, can_compare, in_order, is_listing }
 import ./rational
 
 pub type Fraction = fraction.Fraction
@@ -99,6 +99,15 @@ pub fn Piece.length(self) -> Fraction {
   @exit.sub(@entry)
 }
 
-// The claims above are written in terms of these definitions, which are never compiled.
+// The claims here and in the parts use these definitions, which are never compiled.
 
 pub spec fn Piece.distance(self) -> Rational { @exit.value().minus(@entry.value()) }
+
+// Whether this piece has all the events and sections of `first`, as they were, before any others.
+spec fn Piece.begins_with(self, first: Piece<T>) -> Bool {
+  begins_with(@contents, first.contents) and begins_with(@labels, first.labels)
+}
+
+spec fn begins_with<T: Owned + Copy>(events: [Event<T>], first: [Event<T>]) -> Bool {
+  events.size >= first.size and identical(events[..first.size], first)
+}

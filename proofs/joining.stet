@@ -10,7 +10,7 @@ pub proof fn joining_is_associative(a: Piece<Int>, b: Piece<Int>, c: Piece<Int>)
   rational.plus_associates(a.distance(), b.distance(), c.distance())
   marks_agree(left, right)
   offsets_add(a, b, c, ab)
-  extensions_associate(
+  overlays_associate(
     a.contents,
     b.contents,
     c.contents,
@@ -23,7 +23,7 @@ pub proof fn joining_is_associative(a: Piece<Int>, b: Piece<Int>, c: Piece<Int>)
   )
 
   // The same goes for the sections.
-  extensions_associate(
+  overlays_associate(
     a.labels,
     b.labels,
     c.labels,
@@ -63,7 +63,7 @@ proof fn offsets_add(a: Piece<Int>, b: Piece<Int>, c: Piece<Int>, ab: Piece<Int>
   rational.plus_then_minus(b.exit.value(), middle.minus(b.entry.value()), c.entry.value())
 }
 
-proof fn extensions_associate<T: Owned + Copy + Equal>(
+proof fn overlays_associate<T: Owned + Copy + Equal>(
   a: [Event<T>],
   b: [Event<T>],
   c: [Event<T>],
@@ -74,8 +74,8 @@ proof fn extensions_associate<T: Owned + Copy + Equal>(
   b_offset: Rational,
   c_offset: Rational,
 ) {
-  require is_extension(ab, a, b, b_offset), is_extension(left, ab, c, c_offset.plus(b_offset))
-  require is_extension(bc, b, c, c_offset), is_extension(right, a, bc, b_offset)
+  require are_overlaid(ab, a, b, b_offset), are_overlaid(left, ab, c, c_offset.plus(b_offset))
+  require are_overlaid(bc, b, c, c_offset), are_overlaid(right, a, bc, b_offset)
   claim left == right
 
   prove every at in 0..left.size { left[at] == right[at] } by {

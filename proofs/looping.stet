@@ -37,7 +37,7 @@ pub proof fn a_loop_cuts_nothing_and_starts_nothing_late(piece: Piece<Int>, leng
       rounds_are_copies(repeated.contents, piece.contents, piece.distance(), at)
     }
 
-    just_what_starts_before(repeated.contents, looped.exit.value())
+    only_what_starts_before(repeated.contents, looped.exit.value())
   }
 }
 
@@ -48,12 +48,9 @@ spec fn is_copy_of_one(each: Event<Int>, originals: [Event<Int>]) -> Bool {
   }
 }
 
-proof fn just_what_starts_before(events: [Event<Int>], time: Rational) {
+proof fn only_what_starts_before(events: [Event<Int>], time: Rational) {
   spec kept = starting_before(events, time)
   claim every each in kept { each.span.start.value().is_below(time) and events.has(each) }
-  claim every each in events {
-    if each.span.start.value().is_below(time) { kept.has(each) }
-  }
 }
 
 proof fn rounds_are_copies(events: [Event<Int>], first: [Event<Int>], period: Rational, at: Int) {
@@ -82,7 +79,7 @@ proof fn rounds_are_copies(events: [Event<Int>], first: [Event<Int>], period: Ra
 
 // Only trimming removes anything, so a loop has each event and section that its piece had.
 pub proof fn a_loop_loses_nothing(piece: Piece<Int>, length: Fraction) {
-  claim if piece.loop(length) returns looped { looped.extends(piece) }
+  claim if piece.loop(length) returns looped { looped.begins_with(piece) }
 }
 
 // A loop is only too short if something of its piece would come too late in every round.
