@@ -33,8 +33,8 @@ fn Piece.overlay(take self, other: Piece<T>, offset: Fraction, exit: Fraction) -
   Piece {
     entry: @entry,
     exit,
-    contents: with_shifted(@contents, other.contents, offset),
-    labels: with_shifted(@labels, other.labels, offset),
+    stored_events: with_shifted(@stored_events, other.stored_events, offset),
+    stored_sections: with_shifted(@stored_sections, other.stored_sections, offset),
   }
 }
 
@@ -55,8 +55,8 @@ fn with_shifted<T: Owned + Copy>(
 // moved to `time`.
 pub spec fn Piece.is_overlay(self, base: Piece<T>, added: Piece<T>, time: Rational) -> Bool {
   offset = time.minus(added.entry.value())
-  are_overlaid(@contents, base.contents, added.contents, offset)
-    and are_overlaid(@labels, base.labels, added.labels, offset)
+  are_overlaid(@stored_events, base.stored_events, added.stored_events, offset)
+    and are_overlaid(@stored_sections, base.stored_sections, added.stored_sections, offset)
 }
 
 // Whether the events are those of `base`, and then those of `added`, `offset` later.

@@ -5,10 +5,10 @@ part of timelines
 // Returns every event, in order of start. Those that start together come in the order that they
 // were put in.
 pub fn Piece.events(self) -> List<Event<T>> {
-  claim are_in_order(result, @contents)
+  claim are_in_order(result, @stored_events)
   claim every each in result { each.span_in_piece() == each.span }
 
-  in_order(@contents)
+  in_order(@stored_events)
 }
 
 // Returns the part of `events()` from `from` up to `to`, in the same order, cut as `trim` would cut
@@ -20,12 +20,12 @@ pub fn Piece.window(self, from: Fraction, to: Fraction) -> List<Event<T>> fails 
     is_shown_in_any_order(result, @shown_in(event.window_of(from, to)), event.window_of(from, to))
   }
 
-  claim if succeeds and can_compare(@contents) {
+  claim if succeeds and can_compare(@stored_events) {
     is_shown_in_order(result, @shown_in(event.window_of(from, to)), event.window_of(from, to))
   }
 
   window = Window(from, to)
-  shown = in_order(meeting(@contents, window))
+  shown = in_order(meeting(@stored_events, window))
   show(shown, window)
 }
 

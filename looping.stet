@@ -51,7 +51,7 @@ pub fn Piece.loop(self, length: Fraction) -> Piece<T> fails BadLoop {
 
   // No copy starts earlier than the first round's, so this refusal doesn't need the other rounds.
   exit = @entry.add(length)
-  if any_is_late(@contents, exit) or any_is_late(@labels, exit) { fail :too_short }
+  if any_is_late(@stored_events, exit) or any_is_late(@stored_sections, exit) { fail :too_short }
 
   repeated = @repeat(rounds) catch _ { never }
   proof rational.minus_undoes_plus(@entry.value(), length.value())
@@ -62,11 +62,11 @@ pub fn Piece.loop(self, length: Fraction) -> Piece<T> fails BadLoop {
 fn Piece.ending_at(take self, exit: Fraction, first: Piece<T>) -> Piece<T> {
   proved require @begins_with(first), first.starts_all_before(exit.value())
   claim result.entry == old @entry, result.exit == exit, result.begins_with(first)
-  claim identical(result.contents, starting_before(old @contents, exit.value()))
-  claim identical(result.labels, starting_before(old @labels, exit.value()))
+  claim identical(result.stored_events, starting_before(old @stored_events, exit.value()))
+  claim identical(result.stored_sections, starting_before(old @stored_sections, exit.value()))
 
-  drop_late(edit @contents, first.contents.size, exit)
-  drop_late(edit @labels, first.labels.size, exit)
+  drop_late(edit @stored_events, first.stored_events.size, exit)
+  drop_late(edit @stored_sections, first.stored_sections.size, exit)
   @exit = exit
   self
 }
@@ -106,11 +106,12 @@ spec fn Piece.rounds_in(self, length: Fraction) -> Int {
 }
 
 spec fn Piece.can_repeat(self, count: Int) -> Bool {
-  count <= Int.max_value() and count * max(@contents.size, @labels.size) <= Size.max_items()
+  count <= Int.max_value()
+    and count * max(@stored_events.size, @stored_sections.size) <= Size.max_items()
 }
 
 spec fn Piece.starts_all_before(self, time: Rational) -> Bool {
-  all_start_before(@contents, time) and all_start_before(@labels, time)
+  all_start_before(@stored_events, time) and all_start_before(@stored_sections, time)
 }
 
 spec fn all_start_before<T: Owned + Copy>(events: [Event<T>], time: Rational) -> Bool {
@@ -119,8 +120,8 @@ spec fn all_start_before<T: Owned + Copy>(events: [Event<T>], time: Rational) ->
 
 // Whether this piece holds just those events and sections of `longer` that start before its exit.
 spec fn Piece.holds_start_of(self, longer: Piece<T>) -> Bool {
-  identical(@contents, starting_before(longer.contents, @exit.value()))
-    and identical(@labels, starting_before(longer.labels, @exit.value()))
+  identical(@stored_events, starting_before(longer.stored_events, @exit.value()))
+    and identical(@stored_sections, starting_before(longer.stored_sections, @exit.value()))
 }
 
 spec fn starting_before<T: Owned + Copy>(events: [Event<T>], time: Rational) -> [Event<T>] {

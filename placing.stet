@@ -57,7 +57,7 @@ pub fn Piece.place_at_every(take self, other: Piece<T>, edge: Edge, name: Str) -
   claim fails == ((old self).count_named(name) == 0)
   claim if succeeds { result.keeps(old self) }
   claim if succeeds {
-    result.is_placed_on_each(old self, other, edge, (old self).labels_named(name))
+    result.is_placed_on_each(old self, other, edge, (old self).sections_named(name))
   }
 
   @add_placed_at_every(other, edge, name)
@@ -70,15 +70,15 @@ pub fn Piece.add_placed_at_every(edit self, other: Piece<T>, edge: Edge, name: S
   claim fails == ((old self).count_named(name) == 0)
   claim if fails { identical(self, old self) } else { @keeps(old self) }
   claim if succeeds {
-    @is_placed_on_each(old self, other, edge, (old self).labels_named(name))
+    @is_placed_on_each(old self, other, edge, (old self).sections_named(name))
   }
 
-  targets = @targets(name)
-  @make_room(other, targets.size)
-  for at, target in targets {
-    invariant @keeps(old self) and @is_placed_on_each(old self, other, edge, targets[..at])
+  sections = @every_section(name)
+  @make_room(other, sections.size)
+  for at, section in sections {
+    invariant @keeps(old self) and @is_placed_on_each(old self, other, edge, sections[..at])
 
-    self = @place(other, edge.of(target.span))
+    self = @place(other, edge.of(section.span))
   }
 }
 
@@ -123,8 +123,8 @@ pub fn Piece.add_fitted_in(edit self, other: Piece<T>, name: Str, number: Int)
 // `other` brings don't count. If any one fit is refused, they all are.
 pub fn Piece.fit_in_every(take self, other: Piece<T>, name: Str) -> Piece<T>
     fails NoSection | NoLength {
-  spec named = (old self).labels_named(name)
-  claim fails == (named.is_empty() or any label in named { not other.can_fill(label.span) })
+  spec named = (old self).sections_named(name)
+  claim fails == (named.is_empty() or any section in named { not other.can_fill(section.span) })
   claim if succeeds { result.keeps(old self) }
   claim if succeeds { result.is_filled_in_each(old self, other, named) }
 
@@ -134,40 +134,43 @@ pub fn Piece.fit_in_every(take self, other: Piece<T>, name: Str) -> Piece<T>
 
 // Does what `fit_in_every` does, in place. A refusal changes nothing.
 pub fn Piece.add_fitted_in_every(edit self, other: Piece<T>, name: Str) fails NoSection | NoLength {
-  spec named = (old self).labels_named(name)
-  claim fails == (named.is_empty() or any label in named { not other.can_fill(label.span) })
+  spec named = (old self).sections_named(name)
+  claim fails == (named.is_empty() or any section in named { not other.can_fill(section.span) })
   claim if fails { identical(self, old self) } else { @keeps(old self) }
   claim if succeeds { @is_filled_in_each(old self, other, named) }
 
-  targets = @targets(name)
+  sections = @every_section(name)
 
   // The marks are tried alone first, so that a refusal comes before any change, and doesn't need
   // the memory for a result.
   marks = Piece<T>(other.entry, other.exit, [])
-  for at, target in targets {
-    invariant every earlier in targets[..at] { other.can_fill(earlier.span) }
+  for at, section in sections {
+    invariant every earlier in sections[..at] { other.can_fill(earlier.span) }
 
-    _ = marks.fit(target.span.start, target.span.end)
+    _ = marks.fit(section.span.start, section.span.end)
   }
 
-  @make_room(other, targets.size)
-  for at, target in targets {
-    invariant @keeps(old self) and @is_filled_in_each(old self, other, targets[..at])
+  @make_room(other, sections.size)
+  for at, section in sections {
+    invariant @keeps(old self) and @is_filled_in_each(old self, other, sections[..at])
 
-    @fit_in_span(other, target.span)
+    @fit_in_span(other, section.span)
   }
 }
 
-fn Piece.targets(self, name: Str) -> List<Event<Text>> fails NoSection {
-  found = @labels_named(name)
+// The sections that an `_every` call goes through.
+fn Piece.every_section(self, name: Str) -> List<StoredSection> fails NoSection {
+  found = @sections_named(name)
   if found.is_empty() { fail NoSection { name, count: 0 } }
   found
 }
 
 // As in `repeat`, this stops a result that can't fit before it has filled the machine.
 fn Piece.make_room(edit self, other: Piece<T>, copies: Size) {
-  @contents.reserve(other.contents.size.checked_mul(copies) else panic("out of memory"))
-  @labels.reserve(other.labels.size.checked_mul(copies) else panic("out of memory"))
+  @stored_events.reserve(other.stored_events.size.checked_mul(copies) else panic("out of memory"))
+  @stored_sections.reserve(
+    other.stored_sections.size.checked_mul(copies) else panic("out of memory")
+  )
 }
 
 fn Piece.fit_in_span(edit self, other: Piece<T>, span: Span) fails NoLength {
@@ -176,8 +179,8 @@ fn Piece.fit_in_span(edit self, other: Piece<T>, span: Span) fails NoLength {
   claim if succeeds { @is_filled(old self, other, span) }
 
   fitted = other.fit(span.start, span.end)
-  @contents.append(fitted.contents)
-  @labels.append(fitted.labels)
+  @stored_events.append(fitted.stored_events)
+  @stored_sections.append(fitted.stored_sections)
 }
 
 // The claims above are written in terms of these definitions, which are never compiled.
@@ -202,36 +205,36 @@ spec fn Piece.is_filled(self, base: Piece<T>, added: Piece<T>, span: Span) -> Bo
     fitted.entry == span.start
       and fitted.exit == span.end
       and fitted.is_fitted(added)
-      and identical(@contents, base.contents + fitted.contents)
-      and identical(@labels, base.labels + fitted.labels)
+      and identical(@stored_events, base.stored_events + fitted.stored_events)
+      and identical(@stored_sections, base.stored_sections + fitted.stored_sections)
   }
 }
 
-// Whether this piece is what placing `added` on one target after another makes of `base`.
+// Whether this piece is what placing `added` on one section after another makes of `base`.
 spec fn Piece.is_placed_on_each(
   self,
   base: Piece<T>,
   added: Piece<T>,
   edge: Edge,
-  targets: [Event<Text>],
+  sections: [StoredSection],
 ) -> Bool {
-  last = targets.last() else return identical(self, base)
+  last = sections.last() else return identical(self, base)
   any earlier: Piece<T> {
-    earlier.is_placed_on_each(base, added, edge, targets[..targets.size - 1])
+    earlier.is_placed_on_each(base, added, edge, sections[..sections.size - 1])
       and @is_placed(earlier, added, edge, last.span)
   }
 }
 
-// Whether this piece is what fitting `added` into one target after another makes of `base`.
+// Whether this piece is what fitting `added` into one section after another makes of `base`.
 spec fn Piece.is_filled_in_each(
   self,
   base: Piece<T>,
   added: Piece<T>,
-  targets: [Event<Text>],
+  sections: [StoredSection],
 ) -> Bool {
-  last = targets.last() else return identical(self, base)
+  last = sections.last() else return identical(self, base)
   any earlier: Piece<T> {
-    earlier.is_filled_in_each(base, added, targets[..targets.size - 1])
+    earlier.is_filled_in_each(base, added, sections[..sections.size - 1])
       and @is_filled(earlier, added, last.span)
   }
 }

@@ -18,37 +18,49 @@ BadCount is Shown {
 // Joins `count` copies of the piece. A count below 1 is refused, since it would remove events.
 // Every copy is kept in memory, and the program stops if there's no room for them.
 pub fn Piece.repeat(self, count: Int) -> Piece<T> fails BadCount {
-  claim fails == (count < 1 or count * max(@contents.size, @labels.size) > Size.max_items())
+  claim fails
+    == (count < 1 or count * max(@stored_events.size, @stored_sections.size) > Size.max_items())
   claim if succeeds {
     result.entry == @entry and result.distance() == @distance().times(rational.whole(count))
   }
 
-  claim if succeeds { result.contents.size == count * @contents.size }
-  claim if succeeds { is_repetition(result.contents, @contents, @distance()) }
-  claim if succeeds { result.labels.size == count * @labels.size }
-  claim if succeeds { is_repetition(result.labels, @labels, @distance()) }
+  claim if succeeds { result.stored_events.size == count * @stored_events.size }
+  claim if succeeds {
+    is_repetition(result.stored_events, @stored_events, @distance())
+  }
+
+  claim if succeeds { result.stored_sections.size == count * @stored_sections.size }
+  claim if succeeds {
+    is_repetition(result.stored_sections, @stored_sections, @distance())
+  }
 
   if count < 1 { fail :below_one }
   if @outgrows_a_list(count) { fail :too_many_events }
-  (total, total_labels) = (count * @contents.size, count * @labels.size)
+  (total_events, total_sections) = (count * @stored_events.size, count * @stored_sections.size)
 
   // Asking for all the room first stops a count that can't fit before it has filled the machine.
-  var contents = copy @contents, labels = copy @labels
-  contents.reserve_exact(total - contents.size)
-  labels.reserve_exact(total_labels - labels.size)
+  var events = copy @stored_events, sections = copy @stored_sections
+  events.reserve_exact(total_events - events.size)
+  sections.reserve_exact(total_sections - sections.size)
 
   length = @length()
-  repeat_up_to(edit contents, total, length)
-  repeat_up_to(edit labels, total_labels, length)
+  repeat_up_to(edit events, total_events, length)
+  repeat_up_to(edit sections, total_sections, length)
 
   distance = length.mul(Fraction(count))
   proof rational.minus_undoes_plus(@entry.value(), distance.value())
-  Piece { entry: @entry, exit: @entry.add(distance), contents, labels }
+  Piece {
+    entry: @entry,
+    exit: @entry.add(distance),
+    stored_events: events,
+    stored_sections: sections,
+  }
 }
 
 // Whether that many copies would have more events, or more sections, than a list can hold.
 fn Piece.outgrows_a_list(self, count: Int) -> Bool {
-  i128(count) * @contents.size > Size.max_items() or i128(count) * @labels.size > Size.max_items()
+  i128(count) * @stored_events.size > Size.max_items()
+    or i128(count) * @stored_sections.size > Size.max_items()
 }
 
 // Adds rounds of the events, each `period` later than the last, until there are `total` of them.

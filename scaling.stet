@@ -80,8 +80,8 @@ fn Piece.scaled(
   Piece {
     entry,
     exit,
-    contents: @contents.map(each => each.scale(@entry, time, factor)),
-    labels: @labels.map(each => each.scale(@entry, time, factor)),
+    stored_events: @stored_events.map(each => each.scale(@entry, time, factor)),
+    stored_sections: @stored_sections.map(each => each.scale(@entry, time, factor)),
   }
 }
 
@@ -90,8 +90,8 @@ fn Piece.scaled(
 // Whether this piece holds just the events and sections of `original`, with its entry moved to
 // `time` and its distances multiplied by `factor`.
 pub spec fn Piece.is_scaled(self, original: Piece<T>, time: Rational, factor: Rational) -> Bool {
-  are_scaled(@contents, original.contents, original.entry.value(), time, factor)
-    and are_scaled(@labels, original.labels, original.entry.value(), time, factor)
+  are_scaled(@stored_events, original.stored_events, original.entry.value(), time, factor)
+    and are_scaled(@stored_sections, original.stored_sections, original.entry.value(), time, factor)
 }
 
 spec fn are_scaled<T: Owned + Copy>(

@@ -10,10 +10,10 @@ Section is Equal
 // Whether a trim has cut off some of the section.
 pub fn Section.is_partial(self) -> Bool { @was_cut }
 
-fn Section.of(label: Event<Text>) -> Section {
-  claim result.describes(label)
+fn Section.of(stored: StoredSection) -> Section {
+  claim result.describes(stored)
 
-  Section { name: label.value, span: label.span, was_cut: label.is_partial() }
+  Section { name: stored.value, span: stored.span, was_cut: stored.is_partial() }
 }
 
 // A section was picked that isn't there. `count` is how many do have the name.
@@ -47,7 +47,7 @@ pub fn Piece.add_section(edit self, take name: Text, start: Fraction, end: Fract
     @adds_section(old self, old name, start.value(), end.value())
   }
 
-  @labels.push(Event(name, start, end))
+  @stored_sections.push(Event(name, start, end))
 }
 
 // Adds a section that runs from the earlier mark to the later.
@@ -62,9 +62,11 @@ pub fn Piece.named(take self, take name: Text) -> Piece<T> {
 // Returns every section, in order of start. Those that start together come in the order that they
 // were put in.
 pub fn Piece.sections(self) -> List<Section> {
-  claim any listed: List<Event<Text>> { are_in_order(listed, @labels) and describe(result, listed) }
+  claim any listed: List<StoredSection> {
+    are_in_order(listed, @stored_sections) and describe(result, listed)
+  }
 
-  in_order(@labels).map(label => Section.of(label))
+  in_order(@stored_sections).map(stored => Section.of(stored))
 }
 
 // Picks one of the sections that have exactly this name, counting from 1 in the order of
@@ -72,19 +74,19 @@ pub fn Piece.sections(self) -> List<Section> {
 pub fn Piece.section(self, name: Str, number: Int) -> Section fails NoSection {
   claim fails == not (1 <= number <= @count_named(name))
   claim if succeeds {
-    result.name == name and result.describes(@labels_named(name)[number - 1])
+    result.name == name and result.describes(@sections_named(name)[number - 1])
   }
 
-  found = @labels_named(name)
+  found = @sections_named(name)
   if not 1 <= number <= found.size { fail NoSection { name, count: found.size } }
   Section.of(found[number - 1])
 }
 
-fn Piece.labels_named(self, name: Str) -> List<Event<Text>> {
-  claim result.size == @count_named(name), every label in result { label.value == name }
-  claim are_in_order(result, @labels.filter(label => label.value == name))
+fn Piece.sections_named(self, name: Str) -> List<StoredSection> {
+  claim result.size == @count_named(name), every section in result { section.value == name }
+  claim are_in_order(result, @stored_sections.filter(section => section.value == name))
 
-  in_order(@labels.filter(label => label.value == name))
+  in_order(@stored_sections.filter(section => section.value == name))
 }
 
 // The claims above are written in terms of these definitions, which are never compiled.
@@ -97,23 +99,25 @@ spec fn Piece.adds_section(
   start: Rational,
   end: Rational,
 ) -> Bool {
-  last = @labels.last() else return false
+  last = @stored_sections.last() else return false
   @entry == base.entry
     and @exit == base.exit
-    and identical(@contents, base.contents)
-    and identical(@labels, base.labels + [last])
+    and identical(@stored_events, base.stored_events)
+    and identical(@stored_sections, base.stored_sections + [last])
     and last.value == name
     and last.span.start.value() == start
     and last.span.end.value() == end
     and not last.is_partial()
 }
 
-spec fn Piece.count_named(self, name: Str) -> Int { @labels.count(label => label.value == name) }
-
-spec fn Section.describes(self, label: Event<Text>) -> Bool {
-  @name == label.value and @span == label.span and @is_partial() == label.is_partial()
+spec fn Piece.count_named(self, name: Str) -> Int {
+  @stored_sections.count(section => section.value == name)
 }
 
-spec fn describe(sections: [Section], labels: [Event<Text>]) -> Bool {
-  sections.size == labels.size and every at, each in sections { each.describes(labels[at]) }
+spec fn Section.describes(self, stored: StoredSection) -> Bool {
+  @name == stored.value and @span == stored.span and @is_partial() == stored.is_partial()
+}
+
+spec fn describe(sections: [Section], stored: [StoredSection]) -> Bool {
+  sections.size == stored.size and every at, each in sections { each.describes(stored[at]) }
 }

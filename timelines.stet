@@ -26,34 +26,35 @@ pub type BackwardSpan = event.BackwardSpan
 // Only claims use this.
 pub type Rational = rational.Rational
 
-// The contents stay in the order that they were put in, and are only sorted when they're read. That
-// order settles ties, and lets a join just append.
-//
-// Each section is kept as a label, which is an event whose value is the section's name. So the code
-// that arranges the events arranges the sections too.
+// A section is stored as an event whose value is the section's name. So the code that arranges the
+// events arranges the sections too.
+type StoredSection = Event<Text>
+
+// The events and sections are stored in the order that they were put in, and are only sorted when
+// they're read. That order settles ties, and lets a join just append.
 pub type Piece<T: Owned + Copy> {
   pub readonly entry: Fraction,
   pub readonly exit: Fraction,
-  contents: List<Event<T>>,
-  labels: List<Event<Text>>,
+  stored_events: List<Event<T>>,
+  stored_sections: List<StoredSection>,
 }
-  claim every each in @contents { each.is_as_listed() }
+  claim every each in @stored_events { each.is_as_listed() }
 
 Piece is Equal
 
 // The events may be in any order, and anywhere in relation to the marks. One that a window has cut
 // is held as if it had been trimmed.
 pub fn Piece.new(entry: Fraction, exit: Fraction, take events: List<Event<T>>) -> Piece<T> {
-  claim result.entry == entry, result.exit == exit, result.contents.size == (old events).size
-  claim every at, each in result.contents { each.is_held((old events)[at]) }
+  claim result.entry == entry, result.exit == exit, result.stored_events.size == (old events).size
+  claim every at, each in result.stored_events { each.is_held((old events)[at]) }
   claim if every each in old events { each.is_as_listed() } {
-    identical(result.contents, old events)
+    identical(result.stored_events, old events)
   }
 
-  claim result.labels.is_empty()
+  claim result.stored_sections.is_empty()
 
   for edit each in events { each.forget_piece() }
-  Piece { entry, exit, contents: events, labels: [] }
+  Piece { entry, exit, stored_events: events, stored_sections: [] }
 }
 
 // A piece that enters at 0, with one event that lasts until its exit.
@@ -64,11 +65,12 @@ pub fn Piece.single(take value: T, length: Fraction) -> Piece<T> fails BackwardS
   }
 
   claim if succeeds {
-    result.distance() == length.value() and result.labels.is_empty()
+    result.distance() == length.value() and result.stored_sections.is_empty()
   }
 
   claim if succeeds {
-    result.contents.size == 1 and result.contents[0].is_new(old value, result.entry, result.exit)
+    result.stored_events.size == 1
+      and result.stored_events[0].is_new(old value, result.entry, result.exit)
   }
 
   proof rational.plus_zero(length.value())
@@ -78,7 +80,9 @@ pub fn Piece.single(take value: T, length: Fraction) -> Piece<T> fails BackwardS
 // A piece that enters at 0 and has no events. Joining a rest of negative length steps back in time.
 pub fn Piece.rest(length: Fraction) -> Piece<T> {
   claim result.entry.value() == rational.whole(0), result.exit == length
-  claim result.distance() == length.value(), result.contents.is_empty(), result.labels.is_empty()
+  claim result.distance() == length.value(),
+    result.stored_events.is_empty(),
+    result.stored_sections.is_empty()
 
   proof rational.plus_zero(length.value())
   Piece(Fraction(0), length, [])
@@ -86,10 +90,12 @@ pub fn Piece.rest(length: Fraction) -> Piece<T> {
 
 // Sets the marks, and leaves the events and sections where they are.
 pub fn Piece.with_marks(take self, entry: Fraction, exit: Fraction) -> Piece<T> {
-  claim result.entry == entry, result.exit == exit, identical(result.contents, old @contents)
-  claim identical(result.labels, old @labels)
+  claim result.entry == entry,
+    result.exit == exit,
+    identical(result.stored_events, old @stored_events)
+  claim identical(result.stored_sections, old @stored_sections)
 
-  Piece { entry, exit, contents: @contents, labels: @labels }
+  Piece { entry, exit, stored_events: @stored_events, stored_sections: @stored_sections }
 }
 
 // The distance from the entry to the exit, which is negative if the exit comes first.
@@ -105,7 +111,8 @@ pub spec fn Piece.distance(self) -> Rational { @exit.value().minus(@entry.value(
 
 // Whether this piece has all the events and sections of `first`, as they were, before any others.
 spec fn Piece.begins_with(self, first: Piece<T>) -> Bool {
-  begins_with(@contents, first.contents) and begins_with(@labels, first.labels)
+  begins_with(@stored_events, first.stored_events)
+    and begins_with(@stored_sections, first.stored_sections)
 }
 
 spec fn begins_with<T: Owned + Copy>(events: [Event<T>], first: [Event<T>]) -> Bool {

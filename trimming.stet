@@ -10,19 +10,19 @@ pub fn Piece.trim(self, from: Fraction? = none, to: Fraction? = none) -> Piece<T
   claim fails == event.is_backward(from, to)
   claim if succeeds { result.entry == @entry and result.exit == @exit }
   claim if succeeds {
-    is_cut(result.contents, @shown_in(event.window_of(from, to)), event.window_of(from, to))
+    is_cut(result.stored_events, @shown_in(event.window_of(from, to)), event.window_of(from, to))
   }
 
   claim if succeeds {
-    are_cut_labels(result.labels, @labels, event.window_of(from, to))
+    are_cut_sections(result.stored_sections, @stored_sections, event.window_of(from, to))
   }
 
   window = Window(from, to)
   Piece {
     entry: @entry,
     exit: @exit,
-    contents: cut(meeting(@contents, window), window),
-    labels: cut_labels(@labels, window),
+    stored_events: cut(meeting(@stored_events, window), window),
+    stored_sections: cut_sections(@stored_sections, window),
   }
 }
 
@@ -40,24 +40,28 @@ fn cut<T: Owned + Copy>(events: [Event<T>], window: Window) -> List<Event<T>> {
 }
 
 // A section doesn't show what it was cut from, so that mustn't make two pieces differ.
-fn cut_labels(labels: [Event<Text>], window: Window) -> List<Event<Text>> {
-  claim are_cut_labels(result, labels, window)
+fn cut_sections(sections: [StoredSection], window: Window) -> List<StoredSection> {
+  claim are_cut_sections(result, sections, window)
 
-  meeting(labels, window).map(label => window.cut_and_forget(label))
+  meeting(sections, window).map(section => window.cut_and_forget(section))
 }
 
 // The claims above are written in terms of these definitions, which are never compiled.
 
 spec fn Piece.shown_in(self, window: Window) -> [Event<T>] {
-  @contents.filter(each => window.shares_time_with(each.span))
+  @stored_events.filter(each => window.shares_time_with(each.span))
 }
 
 spec fn is_cut<T: Owned + Copy>(parts: [Event<T>], events: [Event<T>], window: Window) -> Bool {
   parts.size == events.size and every at, part in parts { part.is_cut(events[at], window) }
 }
 
-spec fn are_cut_labels(parts: [Event<Text>], labels: [Event<Text>], window: Window) -> Bool {
-  kept = labels.filter(label => window.shares_time_with(label.span))
+spec fn are_cut_sections(
+  parts: [StoredSection],
+  sections: [StoredSection],
+  window: Window,
+) -> Bool {
+  kept = sections.filter(section => window.shares_time_with(section.span))
   parts.size == kept.size and every at, part in parts {
     part.is_part_of(kept[at], window) and part.whole() == part.span
   }

@@ -11,26 +11,26 @@ pub proof fn joining_is_associative(a: Piece<Int>, b: Piece<Int>, c: Piece<Int>)
   marks_agree(left, right)
   offsets_add(a, b, c, ab)
   overlays_associate(
-    a.contents,
-    b.contents,
-    c.contents,
-    ab.contents,
-    bc.contents,
-    left.contents,
-    right.contents,
+    a.stored_events,
+    b.stored_events,
+    c.stored_events,
+    ab.stored_events,
+    bc.stored_events,
+    left.stored_events,
+    right.stored_events,
     a.exit.value().minus(b.entry.value()),
     b.exit.value().minus(c.entry.value()),
   )
 
   // The same goes for the sections.
   overlays_associate(
-    a.labels,
-    b.labels,
-    c.labels,
-    ab.labels,
-    bc.labels,
-    left.labels,
-    right.labels,
+    a.stored_sections,
+    b.stored_sections,
+    c.stored_sections,
+    ab.stored_sections,
+    bc.stored_sections,
+    left.stored_sections,
+    right.stored_sections,
     a.exit.value().minus(b.entry.value()),
     b.exit.value().minus(c.entry.value()),
   )

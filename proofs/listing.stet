@@ -5,24 +5,24 @@ part of timelines
 // A player that follows the list never has to go back in time.
 pub proof fn the_list_never_goes_back(piece: Piece<Int>, earlier: Int, later: Int) {
   spec listed = piece.events()
-  claim if can_compare(piece.contents) and 0 <= earlier <= later < listed.size {
+  claim if can_compare(piece.stored_events) and 0 <= earlier <= later < listed.size {
     not listed[later].span.start.value().is_below(listed[earlier].span.start.value())
   }
 }
 
 // Events that start together are never swapped, as a note's release and its next strike might be.
 pub proof fn ties_are_never_swapped(piece: Piece<Int>, time: Fraction) {
-  claim if can_compare(piece.contents) {
+  claim if can_compare(piece.stored_events) {
     piece.events().filter(each => each.span.start == time)
-      == piece.contents.filter(each => each.span.start == time)
+      == piece.stored_events.filter(each => each.span.start == time)
   }
 
-  if can_compare(piece.contents) {
-    tied = piece.contents.filter(each => each.span.start == time)
+  if can_compare(piece.stored_events) {
+    tied = piece.stored_events.filter(each => each.span.start == time)
     order.sorted_is_its_own_listing(tied)
     order.filter_keeps_listing(
       piece.events(),
-      piece.contents,
+      piece.stored_events,
       tied,
       each => each.span.start == time,
     )
@@ -33,11 +33,11 @@ pub proof fn ties_are_never_swapped(piece: Piece<Int>, time: Fraction) {
 // Each part's span in the piece is the span that its event has in the list.
 pub proof fn window_is_part_of_the_list(piece: Piece<Int>, from: Fraction, to: Fraction) {
   spec window = event.window_of(from, to)
-  claim if can_compare(piece.contents) and piece.window(from, to) returns parts {
+  claim if can_compare(piece.stored_events) and piece.window(from, to) returns parts {
     is_shown(parts, piece.events().filter(each => window.shares_time_with(each.span)), window)
   }
 
-  if can_compare(piece.contents) {
+  if can_compare(piece.stored_events) {
     prove every shown: List<Event<Int>> {
       if is_listing(shown, piece.shown_in(window)) {
         identical(shown, piece.events().filter(each => window.shares_time_with(each.span)))
@@ -45,7 +45,7 @@ pub proof fn window_is_part_of_the_list(piece: Piece<Int>, from: Fraction, to: F
     } by {
       order.filter_keeps_listing(
         piece.events(),
-        piece.contents,
+        piece.stored_events,
         shown,
         each => window.shares_time_with(each.span),
       )

@@ -24,20 +24,21 @@ pub proof fn a_loop_has_the_rounds_that_enter_in_time(
 // A cymbal is never chopped off, and nothing new starts once the next piece has taken over.
 pub proof fn a_loop_cuts_nothing_and_starts_nothing_late(piece: Piece<Int>, length: Fraction) {
   claim if piece.loop(length) returns looped {
-    every each in looped.contents {
-      each.span.start.value().is_below(looped.exit.value()) and is_copy_of_one(each, piece.contents)
+    every each in looped.stored_events {
+      each.span.start.value().is_below(looped.exit.value())
+        and is_copy_of_one(each, piece.stored_events)
     }
   }
 
   if piece.loop(length) returns looped {
     repeated = piece.repeat(piece.rounds_in(length))
-    prove every at in 0..repeated.contents.size {
-      is_copy_of_one(repeated.contents[at], piece.contents)
+    prove every at in 0..repeated.stored_events.size {
+      is_copy_of_one(repeated.stored_events[at], piece.stored_events)
     } by {
-      rounds_are_copies(repeated.contents, piece.contents, piece.distance(), at)
+      rounds_are_copies(repeated.stored_events, piece.stored_events, piece.distance(), at)
     }
 
-    only_what_starts_before(repeated.contents, looped.exit.value())
+    only_what_starts_before(repeated.stored_events, looped.exit.value())
   }
 }
 
@@ -89,8 +90,10 @@ pub proof fn a_loop_is_only_too_short_if_it_would_lose_something(
 ) {
   spec exit = piece.entry.value().plus(length.value())
   claim if piece.loop(length) fails :too_short {
-    (any each in piece.contents { is_always_late(each.span, piece.distance(), exit) })
-      or any label in piece.labels { is_always_late(label.span, piece.distance(), exit) }
+    (any each in piece.stored_events { is_always_late(each.span, piece.distance(), exit) })
+      or any section in piece.stored_sections {
+        is_always_late(section.span, piece.distance(), exit)
+      }
   }
 
   if piece.loop(length) fails :too_short {

@@ -7,18 +7,20 @@
 part of timelines
 
 spec fn are_twins(piece: Piece<Int>, twin: Piece<Int>) -> Bool {
-  piece.entry == twin.entry and piece.exit == twin.exit and line_up(piece.labels, twin.contents)
+  piece.entry == twin.entry
+    and piece.exit == twin.exit
+    and line_up(piece.stored_sections, twin.stored_events)
 }
 
-spec fn line_up(labels: [Event<Text>], events: [Event<Int>]) -> Bool {
+spec fn line_up(sections: [StoredSection], events: [Event<Int>]) -> Bool {
   opaque
-  labels.size == events.size and every at, label in labels { coincide(label, events[at]) }
+  sections.size == events.size and every at, section in sections { coincide(section, events[at]) }
 }
 
-spec fn coincide(label: Event<Text>, each: Event<Int>) -> Bool {
-  label.span.start.value() == each.span.start.value()
-    and label.span.end.value() == each.span.end.value()
-    and label.is_partial() == each.is_partial()
+spec fn coincide(section: StoredSection, each: Event<Int>) -> Bool {
+  section.span.start.value() == each.span.start.value()
+    and section.span.end.value() == each.span.end.value()
+    and section.is_partial() == each.is_partial()
 }
 
 pub proof fn twins_stay_twins_when_marked(
@@ -93,10 +95,10 @@ pub proof fn twins_stay_twins_when_repeated(piece: Piece<Int>, twin: Piece<Int>,
 
   if piece.repeat(count) returns repeated and twin.repeat(count) returns repeated_twin {
     rounds_line_up(
-      repeated.labels,
-      repeated_twin.contents,
-      piece.labels,
-      twin.contents,
+      repeated.stored_sections,
+      repeated_twin.stored_events,
+      piece.stored_sections,
+      twin.stored_events,
       piece.distance(),
     )
   }
@@ -112,7 +114,11 @@ pub proof fn twins_stay_twins_when_looped(piece: Piece<Int>, twin: Piece<Int>, l
     rounds = piece.rounds_in(length)
     marks_agree(looped, looped_twin)
     twins_stay_twins_when_repeated(piece, twin, rounds)
-    starts_line_up(piece.repeat(rounds).labels, twin.repeat(rounds).contents, looped.exit.value())
+    starts_line_up(
+      piece.repeat(rounds).stored_sections,
+      twin.repeat(rounds).stored_events,
+      looped.exit.value(),
+    )
   }
 }
 
@@ -127,11 +133,13 @@ pub proof fn twins_stay_twins_when_trimmed(
 
   if piece.trim(from, to) returns trimmed and twin.trim(from, to) returns trimmed_twin {
     window = event.window_of(from, to)
-    kept = piece.labels.filter(label => window.shares_time_with(label.span))
-    kept_line_up(piece.labels, twin.contents, window)
-    prove every at in 0..kept.size { coincide(trimmed.labels[at], trimmed_twin.contents[at]) } by {
+    kept = piece.stored_sections.filter(section => window.shares_time_with(section.span))
+    kept_line_up(piece.stored_sections, twin.stored_events, window)
+    prove every at in 0..kept.size {
+      coincide(trimmed.stored_sections[at], trimmed_twin.stored_events[at])
+    } by {
       equal_by_times(kept[at].span, twin.shown_in(window)[at].span)
-      equal_by_times(trimmed.labels[at].span, trimmed_twin.contents[at].span)
+      equal_by_times(trimmed.stored_sections[at].span, trimmed_twin.stored_events[at].span)
     }
   }
 }
@@ -141,7 +149,7 @@ proof fn scaled_line_up(piece: Piece<Int>, twin: Piece<Int>, time: Rational, fac
   claim every a: Piece<Int> {
     every b: Piece<Int> {
       if a.is_scaled(piece, time, factor) and b.is_scaled(twin, time, factor) {
-        line_up(a.labels, b.contents)
+        line_up(a.stored_sections, b.stored_events)
       }
     }
   }
@@ -158,51 +166,52 @@ proof fn overlays_line_up(
   claim every a: Piece<Int> {
     every b: Piece<Int> {
       if a.is_overlay(piece, other, time) and b.is_overlay(twin, other_twin, time) {
-        line_up(a.labels, b.contents)
+        line_up(a.stored_sections, b.stored_events)
       }
     }
   }
 }
 
 proof fn rounds_line_up(
-  labels: [Event<Text>],
+  sections: [StoredSection],
   events: [Event<Int>],
-  first_labels: [Event<Text>],
+  first_sections: [StoredSection],
   first_events: [Event<Int>],
   period: Rational,
 ) {
-  require line_up(first_labels, first_events), labels.size == events.size
-  require first_labels.size > 0 or labels.size == 0
-  require is_repetition(labels, first_labels, period), is_repetition(events, first_events, period)
-  claim line_up(labels, events)
+  require line_up(first_sections, first_events), sections.size == events.size
+  require first_sections.size > 0 or sections.size == 0
+  require is_repetition(sections, first_sections, period),
+    is_repetition(events, first_events, period)
+  claim line_up(sections, events)
 
-  if labels.size > first_labels.size {
-    last = labels.size - 1
-    rounds_line_up(labels[..last], events[..last], first_labels, first_events, period)
+  if sections.size > first_sections.size {
+    last = sections.size - 1
+    rounds_line_up(sections[..last], events[..last], first_sections, first_events, period)
   }
 }
 
-proof fn kept_line_up(labels: [Event<Text>], events: [Event<Int>], window: Window) {
-  require line_up(labels, events)
+proof fn kept_line_up(sections: [StoredSection], events: [Event<Int>], window: Window) {
+  require line_up(sections, events)
   claim line_up(
-    labels.filter(label => window.shares_time_with(label.span)),
+    sections.filter(section => window.shares_time_with(section.span)),
     events.filter(each => window.shares_time_with(each.span)),
   )
 
-  if labels.size > 0 {
-    last = labels.size - 1
-    kept_line_up(labels[..last], events[..last], window)
-    equal_by_times(labels[last].span, events[last].span)
+  if sections.size > 0 {
+    last = sections.size - 1
+    kept_line_up(sections[..last], events[..last], window)
+    equal_by_times(sections[last].span, events[last].span)
   }
 }
 
-proof fn starts_line_up(labels: [Event<Text>], events: [Event<Int>], time: Rational) {
-  require line_up(labels, events)
-  claim line_up(starting_before(labels, time), starting_before(events, time))
+proof fn starts_line_up(sections: [StoredSection], events: [Event<Int>], time: Rational) {
+  require line_up(sections, events)
+  claim line_up(starting_before(sections, time), starting_before(events, time))
 
-  if labels.size > 0 {
-    last = labels.size - 1
-    starts_line_up(labels[..last], events[..last], time)
+  if sections.size > 0 {
+    last = sections.size - 1
+    starts_line_up(sections[..last], events[..last], time)
   }
 }
 

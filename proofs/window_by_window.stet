@@ -21,7 +21,7 @@ pub proof fn each_event_starts_once_and_stops_once(
     if piece.window(edges[at], edges[at + 1]) returns parts { identical(parts, windows[at]) }
   }
 
-  require every each in piece.contents { is_between(each.span, edges[0], edges[windows.size]) }
+  require every each in piece.stored_events { is_between(each.span, edges[0], edges[windows.size]) }
 
   spec listed = count_events(piece.events(), value, span)
   claim windows.sum(parts => count_cues(parts, value, span, :start)) == listed
@@ -29,9 +29,9 @@ pub proof fn each_event_starts_once_and_stops_once(
 
   cues_add_up(piece, edges, windows, value, span, :start)
   cues_add_up(piece, edges, windows, value, span, :stop)
-  order_leaves_count(piece.events(), piece.contents, value, span)
+  order_leaves_count(piece.events(), piece.stored_events, value, span)
   prove is_between(span, edges[0], edges[windows.size])
-    or count_events(piece.contents, value, span) == 0
+    or count_events(piece.stored_events, value, span) == 0
 }
 
 // Whether all of the span is between the two times. An instant at `to` isn't.
@@ -87,7 +87,7 @@ proof fn cues_add_up(
   require every at in 0..windows.size { is_window_of(piece, edges[at], edges[at + 1], windows[at]) }
   claim not edges[windows.size].value().is_below(edges[0].value())
   claim windows.sum(parts => count_cues(parts, value, span, cue))
-    == count_events(piece.contents, value, span)
+    == count_events(piece.stored_events, value, span)
       * Int(is_due(span, cue, edges[0], edges[windows.size]))
 
   if windows.size > 0 {
@@ -113,12 +113,16 @@ proof fn window_gives_due_cues(
   claim not to.value().is_below(from.value())
 
   claim count_cues(parts, value, span, cue)
-    == if is_due(span, cue, from, to) { count_events(piece.contents, value, span) } else { 0 }
+    == if is_due(span, cue, from, to) { count_events(piece.stored_events, value, span) } else { 0 }
 
   prove every events: List<Event<Int>> {
     if is_permutation(events, piece.shown_in(window)) and is_shown(parts, events, window) {
       count_cues(parts, value, span, cue)
-        == if is_due(span, cue, from, to) { count_events(piece.contents, value, span) } else { 0 }
+        == if is_due(span, cue, from, to) {
+          count_events(piece.stored_events, value, span)
+        } else {
+          0
+        }
     }
   } by {
     parts_give_due_cues(parts, events, from, to, value, span, cue)
