@@ -66,22 +66,23 @@ Span is Shown {
   }
 }
 
-// The times from `from` up to `to`, which isn't included. A side that's none has no limit.
-internal type Window { from: Fraction?, to: Fraction? }
+// The times that a trim keeps or a window shows, from `from` up to `to`, which isn't included. A
+// side that's none has no limit.
+internal type Bounds { from: Fraction?, to: Fraction? }
 
-internal fn Window.new(from: Fraction?, to: Fraction?) -> Window fails BackwardSpan {
+internal fn Bounds.new(from: Fraction?, to: Fraction?) -> Bounds fails BackwardSpan {
   claim fails == is_backward(from, to)
-  claim if succeeds { result == window_of(from, to) }
+  claim if succeeds { result == bounds_of(from, to) }
 
   if from is some(start) and to is some(end) and end.is_less_than(start) {
     fail BackwardSpan { start, end }
   }
 
-  Window { from, to }
+  Bounds { from, to }
 }
 
-// Whether any of the span is inside the window.
-internal fn Window.meets(self, span: Span) -> Bool {
+// Whether any of the span is inside the bounds.
+internal fn Bounds.meets(self, span: Span) -> Bool {
   claim result == @shares_time_with(span)
 
   first = span.start.max(@from else span.start)
@@ -94,15 +95,16 @@ internal fn Window.meets(self, span: Span) -> Bool {
   is_shared
 }
 
-fn Window.clip(self, span: Span) -> Span {
+fn Bounds.clip(self, span: Span) -> Span {
   proved require @shares_time_with(span)
   claim result.is_clipped(span, self), result.is_within(span)
 
   Span { start: span.start.max(@from else span.start), end: span.end.min(@to else span.end) }
 }
 
-// `uncut` is the span that a partial event would have if it had never been cut. It's none for any
-// other event. Comparing spans wouldn't do instead, since stretching by 0 makes them equal.
+// `whole_if_partial` is a partial event's `whole()`, and none for any other event. So it's also
+// what marks one as partial. Comparing spans wouldn't do instead, since they're equal after a
+// stretch by 0, and in a section that has been trimmed.
 //
 // `in_piece` is the span that an event had before a window cut it. It's none for any other event,
 // and so for all that a piece holds. It's boxed so that those stay small. A Frozen wouldn't do,
@@ -110,7 +112,7 @@ fn Window.clip(self, span: Span) -> Span {
 pub type Event<T: Owned + Copy> {
   pub readonly value: T,
   pub readonly span: Span,
-  uncut: Span? = none,
+  whole_if_partial: Span? = none,
   in_piece: Box<Span>? = none,
 }
   claim @span.is_within(@span_in_piece()), @span_in_piece().is_within(@whole())
@@ -133,7 +135,7 @@ pub fn Event.instant(take value: T, time: Fraction) -> Event<T> {
 }
 
 // Whether a window or a trim has cut off some of the event.
-pub fn Event.is_partial(self) -> Bool { @uncut is not none }
+pub fn Event.is_partial(self) -> Bool { @whole_if_partial is not none }
 
 // Where the event starts and ends in the piece that it was read from: after any trims, and before a
 // window cut it. A player starts a note where this and `span` start together, and stops it where
@@ -146,12 +148,12 @@ pub fn Event.span_in_piece(self) -> Span { @in_piece?.value else @span }
 pub fn Event.whole(self) -> Span {
   claim if not @is_partial() { result == @span }
 
-  @uncut else @span
+  @whole_if_partial else @span
 }
 
 // Makes a window's cut count as a trim's, for an event that's going into a new piece.
-internal fn Event.forget_piece(edit self) {
-  claim @is_held(old self)
+internal fn Event.treat_as_trimmed(edit self) {
+  claim @is_treated_as_trimmed(old self)
 
   @in_piece = none
 }
@@ -161,7 +163,11 @@ internal fn Event.shift(self, offset: Fraction) -> Event<T> {
   claim result.is_shifted(self, offset.value())
 
   proof shifting_keeps_within(@span, @whole(), offset.value())
-  Event { value: @value, span: @span.shift(offset), uncut: @uncut?.shift(offset) }
+  Event {
+    value: @value,
+    span: @span.shift(offset),
+    whole_if_partial: @whole_if_partial?.shift(offset),
+  }
 }
 
 // Returns the event as it is when the time `from` is moved to `to`, and every distance is
@@ -173,36 +179,38 @@ internal fn Event.scale(self, from: Fraction, to: Fraction, factor: Fraction) ->
   Event {
     value: @value,
     span: @span.scale(from, to, factor),
-    uncut: @uncut?.scale(from, to, factor),
+    whole_if_partial: @whole_if_partial?.scale(from, to, factor),
   }
 }
 
-// Returns the part of the event that's inside the window, as a trim leaves it.
-internal fn Window.cut<T: Owned + Copy>(self, event: Event<T>) -> Event<T> {
+// Returns what a trim leaves of the event.
+internal fn Bounds.trim_event<T: Owned + Copy>(self, event: Event<T>) -> Event<T> {
   proved require @shares_time_with(event.span)
-  claim result.is_cut(event, self), result.is_as_listed()
+  claim result.is_trimmed_event(event, self), result.has_no_window_cut()
 
   span = @clip(event.span)
-  uncut = if span == event.span { event.uncut } else { some(event.whole()) }
-  Event { value: event.value, span, uncut }
+  whole_if_partial = if span == event.span { event.whole_if_partial } else { some(event.whole()) }
+  Event { value: event.value, span, whole_if_partial }
 }
 
-// Returns the same part as `cut`, but its whole span is just what's left of it.
-internal fn Window.cut_and_forget<T: Owned + Copy>(self, event: Event<T>) -> Event<T> {
-  proved require @shares_time_with(event.span)
-  claim result.is_part_of(event, self), result.whole() == result.span
+// Returns what a trim leaves of a section, which is stored as an event. A section doesn't show what
+// it was cut from, so that mustn't make two pieces differ, and its whole span is just what's left.
+internal fn Bounds.trim_section<T: Owned + Copy>(self, section: Event<T>) -> Event<T> {
+  proved require @shares_time_with(section.span)
+  claim result.is_trimmed_section(section, self)
 
-  var part = @cut(event)
-  if part.is_partial() { part.uncut = part.span }
+  var part = @trim_event(section)
+  if part.is_partial() { part.whole_if_partial = part.span }
   part
 }
 
-// Returns the same part as `cut`, but it remembers the span that the event has in its piece.
-internal fn Window.show<T: Owned + Copy>(self, event: Event<T>) -> Event<T> {
+// Returns what a window shows of the event. That's what a trim would leave, but it remembers the
+// span that the event has in its piece.
+internal fn Bounds.window_event<T: Owned + Copy>(self, event: Event<T>) -> Event<T> {
   proved require @shares_time_with(event.span)
-  claim result.is_shown(event, self)
+  claim result.is_window_event(event, self)
 
-  var part = @cut(event)
+  var part = @trim_event(event)
   if part.span != event.span { part.in_piece = Box.of(event.span) }
   part
 }
@@ -214,19 +222,19 @@ pub spec fn Event.is_new(self, value: T, start: Fraction, end: Fraction) -> Bool
     and @span.start == start
     and @span.end == end
     and not @is_partial()
-    and @is_as_listed()
+    and @has_no_window_cut()
 }
 
 // Whether no window has cut the event since it was in a piece.
-internal spec fn Event.is_as_listed(self) -> Bool { @span_in_piece() == @span }
+internal spec fn Event.has_no_window_cut(self) -> Bool { @span_in_piece() == @span }
 
 // Whether this is `original`, with any cut that a window made turned into a trim's.
-internal spec fn Event.is_held(self, original: Event<T>) -> Bool {
+internal spec fn Event.is_treated_as_trimmed(self, original: Event<T>) -> Bool {
   identical(@value, original.value)
     and @is_partial() == original.is_partial()
     and @span == original.span
     and @whole() == original.whole()
-    and @is_as_listed()
+    and @has_no_window_cut()
 }
 
 internal spec fn Event.is_shifted(self, original: Event<T>, offset: Rational) -> Bool {
@@ -234,7 +242,7 @@ internal spec fn Event.is_shifted(self, original: Event<T>, offset: Rational) ->
     and @is_partial() == original.is_partial()
     and @span.is_shifted(original.span, offset)
     and @whole().is_shifted(original.whole(), offset)
-    and @is_as_listed()
+    and @has_no_window_cut()
 }
 
 spec fn Span.is_shifted(self, original: Span, offset: Rational) -> Bool {
@@ -253,7 +261,7 @@ internal spec fn Event.is_scaled(
     and @is_partial() == original.is_partial()
     and @span.is_scaled(original.span, from, to, factor)
     and @whole().is_scaled(original.whole(), from, to, factor)
-    and @is_as_listed()
+    and @has_no_window_cut()
 }
 
 spec fn Span.is_scaled(
@@ -268,34 +276,39 @@ spec fn Span.is_scaled(
   @start.value() == start.min(end) and @end.value() == start.max(end)
 }
 
-internal spec fn Event.is_cut(self, original: Event<T>, window: Window) -> Bool {
-  @is_part_of(original, window) and @whole() == original.whole()
-}
-
-internal spec fn Event.is_part_of(self, original: Event<T>, window: Window) -> Bool {
+// What every cut has in common, whether a trim or a window made it.
+spec fn Event.is_clipped(self, original: Event<T>, bounds: Bounds) -> Bool {
   identical(@value, original.value)
-    and @span.is_clipped(original.span, window)
+    and @span.is_clipped(original.span, bounds)
     and @is_partial() == (original.is_partial() or @span != original.span)
 }
 
-internal spec fn Event.is_shown(self, original: Event<T>, window: Window) -> Bool {
-  @is_cut(original, window) and @span_in_piece() == original.span
+internal spec fn Event.is_trimmed_event(self, original: Event<T>, bounds: Bounds) -> Bool {
+  @is_clipped(original, bounds) and @whole() == original.whole()
+}
+
+internal spec fn Event.is_trimmed_section(self, original: Event<T>, bounds: Bounds) -> Bool {
+  @is_clipped(original, bounds) and @whole() == @span
+}
+
+internal spec fn Event.is_window_event(self, original: Event<T>, bounds: Bounds) -> Bool {
+  @is_trimmed_event(original, bounds) and @span_in_piece() == original.span
 }
 
 spec fn Span.is_within(self, outer: Span) -> Bool {
   not @start.value().is_below(outer.start.value()) and not outer.end.value().is_below(@end.value())
 }
 
-// Whether this span has exactly the times that are in both `original` and the window.
-spec fn Span.is_clipped(self, original: Span, window: Window) -> Bool {
-  @start.value() == original.start.value().max((window.from else original.start).value())
-    and @end.value() == original.end.value().min((window.to else original.end).value())
+// Whether this span has exactly the times that are in both `original` and the bounds.
+spec fn Span.is_clipped(self, original: Span, bounds: Bounds) -> Bool {
+  @start.value() == original.start.value().max((bounds.from else original.start).value())
+    and @end.value() == original.end.value().min((bounds.to else original.end).value())
     and every time: Fraction {
-      @covers(time.value()) == (original.covers(time.value()) and window.covers(time.value()))
+      @covers(time.value()) == (original.covers(time.value()) and bounds.covers(time.value()))
     }
 }
 
-internal spec fn Window.shares_time_with(self, span: Span) -> Bool {
+internal spec fn Bounds.shares_time_with(self, span: Span) -> Bool {
   any time: Fraction { span.covers(time.value()) and @covers(time.value()) }
 }
 
@@ -304,12 +317,12 @@ spec fn Span.covers(self, time: Rational) -> Bool {
   time == @start.value() or (@start.value().is_below(time) and time.is_below(@end.value()))
 }
 
-spec fn Window.covers(self, time: Rational) -> Bool {
+spec fn Bounds.covers(self, time: Rational) -> Bool {
   (if @from is some(from) { not time.is_below(from.value()) })
     and if @to is some(to) { time.is_below(to.value()) }
 }
 
-internal spec fn window_of(from: Fraction?, to: Fraction?) -> Window { Window { from, to } }
+internal spec fn bounds_of(from: Fraction?, to: Fraction?) -> Bounds { Bounds { from, to } }
 
 internal spec fn is_backward(from: Fraction?, to: Fraction?) -> Bool {
   from is some(start) and to is some(end) and end.value().is_below(start.value())

@@ -15,49 +15,54 @@ pub fn Piece.events(self) -> List<Event<T>> {
 // it. `to` isn't included, so windows that follow each other show nothing twice and miss nothing.
 // Each event's `span_in_piece()` is the span that it has in `events()`.
 pub fn Piece.window(self, from: Fraction, to: Fraction) -> List<Event<T>> fails BackwardSpan {
+  spec asked = event.bounds_of(from, to)
   claim fails == to.value().is_below(from.value())
   claim if succeeds {
-    is_shown_in_any_order(result, @shown_in(event.window_of(from, to)), event.window_of(from, to))
+    are_window_events_in_any_order(result, @events_meeting(asked), asked)
   }
 
   claim if succeeds and can_compare(@stored_events) {
-    is_shown_in_order(result, @shown_in(event.window_of(from, to)), event.window_of(from, to))
+    are_window_events_in_order(result, @events_meeting(asked), asked)
   }
 
-  window = Window(from, to)
-  shown = in_order(meeting(@stored_events, window))
-  show(shown, window)
+  bounds = Bounds(from, to)
+  shown = in_order(meeting(@stored_events, bounds))
+  window_events(shown, bounds)
 }
 
-fn show<T: Owned + Copy>(events: [Event<T>], window: Window) -> List<Event<T>> {
-  proved require every each in events { window.shares_time_with(each.span) }
-  claim is_shown(result, events, window)
+fn window_events<T: Owned + Copy>(events: [Event<T>], bounds: Bounds) -> List<Event<T>> {
+  proved require every each in events { bounds.shares_time_with(each.span) }
+  claim are_window_events(result, events, bounds)
 
-  events.map(each => window.show(each))
+  events.map(each => bounds.window_event(each))
 }
 
 // The claims above are written in terms of these definitions, which are never compiled.
 
-spec fn is_shown<T: Owned + Copy>(parts: [Event<T>], events: [Event<T>], window: Window) -> Bool {
-  parts.size == events.size and every at, part in parts { part.is_shown(events[at], window) }
-}
-
-spec fn is_shown_in_order<T: Owned + Copy>(
+spec fn are_window_events<T: Owned + Copy>(
   parts: [Event<T>],
   events: [Event<T>],
-  window: Window,
+  bounds: Bounds,
+) -> Bool {
+  parts.size == events.size and every at, part in parts { part.is_window_event(events[at], bounds) }
+}
+
+spec fn are_window_events_in_order<T: Owned + Copy>(
+  parts: [Event<T>],
+  events: [Event<T>],
+  bounds: Bounds,
 ) -> Bool {
   any listed: List<Event<T>> {
-    is_listing(listed, events) and is_shown(parts, listed, window)
+    are_listed(listed, events) and are_window_events(parts, listed, bounds)
   }
 }
 
-spec fn is_shown_in_any_order<T: Owned + Copy>(
+spec fn are_window_events_in_any_order<T: Owned + Copy>(
   parts: [Event<T>],
   events: [Event<T>],
-  window: Window,
+  bounds: Bounds,
 ) -> Bool {
   any reordered: List<Event<T>> {
-    is_permutation(reordered, events) and is_shown(parts, reordered, window)
+    is_permutation(reordered, events) and are_window_events(parts, reordered, bounds)
   }
 }

@@ -25,12 +25,12 @@ inline fn is_earlier<T: Owned + Copy>(a: Event<T>, b: Event<T>) -> Bool? {
 
 // Whether `listed` has just the events, and has them in order if their starts can be compared.
 internal spec fn are_in_order<T: Owned + Copy>(listed: [Event<T>], events: [Event<T>]) -> Bool {
-  is_permutation(listed, events) and if can_compare(events) { is_listing(listed, events) }
+  is_permutation(listed, events) and if can_compare(events) { are_listed(listed, events) }
 }
 
 // Whether `listed` has each of the events once, in order of start, with those that start together
 // in the order that they have in `events`.
-internal spec fn is_listing<T: Owned + Copy>(listed: [Event<T>], events: [Event<T>]) -> Bool {
+internal spec fn are_listed<T: Owned + Copy>(listed: [Event<T>], events: [Event<T>]) -> Bool {
   listed.sorted(starts_before) and keeps_ties(listed, events, starts_before)
 }
 

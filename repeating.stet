@@ -26,12 +26,12 @@ pub fn Piece.repeat(self, count: Int) -> Piece<T> fails BadCount {
 
   claim if succeeds { result.stored_events.size == count * @stored_events.size }
   claim if succeeds {
-    is_repetition(result.stored_events, @stored_events, @distance())
+    are_repeated(result.stored_events, @stored_events, @distance())
   }
 
   claim if succeeds { result.stored_sections.size == count * @stored_sections.size }
   claim if succeeds {
-    is_repetition(result.stored_sections, @stored_sections, @distance())
+    are_repeated(result.stored_sections, @stored_sections, @distance())
   }
 
   if count < 1 { fail :below_one }
@@ -66,12 +66,12 @@ fn Piece.outgrows_a_list(self, count: Int) -> Bool {
 // Adds rounds of the events, each `period` later than the last, until there are `total` of them.
 fn repeat_up_to<T: Owned + Copy>(edit events: List<Event<T>>, total: Int, period: Fraction) {
   proved require events.size <= total <= Size.max_items(), events.size > 0 or total == 0
-  claim events.size == total, is_repetition(events, old events, period.value())
+  claim events.size == total, are_repeated(events, old events, period.value())
 
   round = events.size
   for at in round..total {
     // Each event is the one a round before it, a period later.
-    invariant events.size == at and is_repetition(events, old events, period.value())
+    invariant events.size == at and are_repeated(events, old events, period.value())
 
     events.push(events[at - round].shift(period))
   }
@@ -80,7 +80,7 @@ fn repeat_up_to<T: Owned + Copy>(edit events: List<Event<T>>, total: Int, period
 // The claims above are written in terms of these definitions, which are never compiled.
 
 // Whether the events begin with `first`, and each round after that is `period` later than the last.
-spec fn is_repetition<T: Owned + Copy>(
+spec fn are_repeated<T: Owned + Copy>(
   events: [Event<T>],
   first: [Event<T>],
   period: Rational,

@@ -13,9 +13,9 @@ part proofs/sections, proofs/twins
 must only panic explicitly
 must terminate
 
-import ./event { Window }
+import ./event { Bounds }
 import ./fraction
-import ./order { are_in_order, can_compare, in_order, is_listing }
+import ./order { are_in_order, can_compare, in_order, are_listed }
 import ./rational
 
 pub type Fraction = fraction.Fraction
@@ -38,7 +38,7 @@ pub type Piece<T: Owned + Copy> {
   stored_events: List<Event<T>>,
   stored_sections: List<StoredSection>,
 }
-  claim every each in @stored_events { each.is_as_listed() }
+  claim every each in @stored_events { each.has_no_window_cut() }
 
 Piece is Equal
 
@@ -46,14 +46,14 @@ Piece is Equal
 // is held as if it had been trimmed.
 pub fn Piece.new(entry: Fraction, exit: Fraction, take events: List<Event<T>>) -> Piece<T> {
   claim result.entry == entry, result.exit == exit, result.stored_events.size == (old events).size
-  claim every at, each in result.stored_events { each.is_held((old events)[at]) }
-  claim if every each in old events { each.is_as_listed() } {
+  claim every at, each in result.stored_events { each.is_treated_as_trimmed((old events)[at]) }
+  claim if every each in old events { each.has_no_window_cut() } {
     identical(result.stored_events, old events)
   }
 
   claim result.stored_sections.is_empty()
 
-  for edit each in events { each.forget_piece() }
+  for edit each in events { each.treat_as_trimmed() }
   Piece { entry, exit, stored_events: events, stored_sections: [] }
 }
 

@@ -7,62 +7,66 @@ part of timelines
 // of that side.
 pub fn Piece.trim(self, from: Fraction? = none, to: Fraction? = none) -> Piece<T>
     fails BackwardSpan {
+  spec asked = event.bounds_of(from, to)
   claim fails == event.is_backward(from, to)
   claim if succeeds { result.entry == @entry and result.exit == @exit }
   claim if succeeds {
-    is_cut(result.stored_events, @shown_in(event.window_of(from, to)), event.window_of(from, to))
+    are_trimmed_events(result.stored_events, @events_meeting(asked), asked)
   }
 
   claim if succeeds {
-    are_cut_sections(result.stored_sections, @stored_sections, event.window_of(from, to))
+    are_trimmed_sections(result.stored_sections, @stored_sections, asked)
   }
 
-  window = Window(from, to)
+  bounds = Bounds(from, to)
   Piece {
     entry: @entry,
     exit: @exit,
-    stored_events: cut(meeting(@stored_events, window), window),
-    stored_sections: cut_sections(@stored_sections, window),
+    stored_events: trim_events(meeting(@stored_events, bounds), bounds),
+    stored_sections: trim_sections(@stored_sections, bounds),
   }
 }
 
-fn meeting<T: Owned + Copy>(events: [Event<T>], window: Window) -> List<Event<T>> {
-  claim identical(result, events.filter(each => window.shares_time_with(each.span)))
+fn meeting<T: Owned + Copy>(events: [Event<T>], bounds: Bounds) -> List<Event<T>> {
+  claim identical(result, events.filter(each => bounds.shares_time_with(each.span)))
 
-  events.filter(each => window.meets(each.span))
+  events.filter(each => bounds.meets(each.span))
 }
 
-fn cut<T: Owned + Copy>(events: [Event<T>], window: Window) -> List<Event<T>> {
-  proved require every each in events { window.shares_time_with(each.span) }
-  claim is_cut(result, events, window), every each in result { each.is_as_listed() }
+fn trim_events<T: Owned + Copy>(events: [Event<T>], bounds: Bounds) -> List<Event<T>> {
+  proved require every each in events { bounds.shares_time_with(each.span) }
+  claim are_trimmed_events(result, events, bounds),
+    every each in result { each.has_no_window_cut() }
 
-  events.map(each => window.cut(each))
+  events.map(each => bounds.trim_event(each))
 }
 
-// A section doesn't show what it was cut from, so that mustn't make two pieces differ.
-fn cut_sections(sections: [StoredSection], window: Window) -> List<StoredSection> {
-  claim are_cut_sections(result, sections, window)
+fn trim_sections(sections: [StoredSection], bounds: Bounds) -> List<StoredSection> {
+  claim are_trimmed_sections(result, sections, bounds)
 
-  meeting(sections, window).map(section => window.cut_and_forget(section))
+  meeting(sections, bounds).map(section => bounds.trim_section(section))
 }
 
 // The claims above are written in terms of these definitions, which are never compiled.
 
-spec fn Piece.shown_in(self, window: Window) -> [Event<T>] {
-  @stored_events.filter(each => window.shares_time_with(each.span))
+spec fn Piece.events_meeting(self, bounds: Bounds) -> [Event<T>] {
+  @stored_events.filter(each => bounds.shares_time_with(each.span))
 }
 
-spec fn is_cut<T: Owned + Copy>(parts: [Event<T>], events: [Event<T>], window: Window) -> Bool {
-  parts.size == events.size and every at, part in parts { part.is_cut(events[at], window) }
+spec fn are_trimmed_events<T: Owned + Copy>(
+  parts: [Event<T>],
+  events: [Event<T>],
+  bounds: Bounds,
+) -> Bool {
+  parts.size == events.size
+    and every at, part in parts { part.is_trimmed_event(events[at], bounds) }
 }
 
-spec fn are_cut_sections(
+spec fn are_trimmed_sections(
   parts: [StoredSection],
   sections: [StoredSection],
-  window: Window,
+  bounds: Bounds,
 ) -> Bool {
-  kept = sections.filter(section => window.shares_time_with(section.span))
-  parts.size == kept.size and every at, part in parts {
-    part.is_part_of(kept[at], window) and part.whole() == part.span
-  }
+  kept = sections.filter(section => bounds.shares_time_with(section.span))
+  parts.size == kept.size and every at, part in parts { part.is_trimmed_section(kept[at], bounds) }
 }

@@ -32,22 +32,26 @@ pub proof fn ties_are_never_swapped(piece: Piece<Int>, time: Fraction) {
 // A window is the event list, less what shares no time with it, and with the rest cut to fit.
 // Each part's span in the piece is the span that its event has in the list.
 pub proof fn window_is_part_of_the_list(piece: Piece<Int>, from: Fraction, to: Fraction) {
-  spec window = event.window_of(from, to)
+  spec bounds = event.bounds_of(from, to)
   claim if can_compare(piece.stored_events) and piece.window(from, to) returns parts {
-    is_shown(parts, piece.events().filter(each => window.shares_time_with(each.span)), window)
+    are_window_events(
+      parts,
+      piece.events().filter(each => bounds.shares_time_with(each.span)),
+      bounds,
+    )
   }
 
   if can_compare(piece.stored_events) {
     prove every shown: List<Event<Int>> {
-      if is_listing(shown, piece.shown_in(window)) {
-        identical(shown, piece.events().filter(each => window.shares_time_with(each.span)))
+      if are_listed(shown, piece.events_meeting(bounds)) {
+        identical(shown, piece.events().filter(each => bounds.shares_time_with(each.span)))
       }
     } by {
       order.filter_keeps_listing(
         piece.events(),
         piece.stored_events,
         shown,
-        each => window.shares_time_with(each.span),
+        each => bounds.shares_time_with(each.span),
       )
     }
   }

@@ -55,8 +55,8 @@ proof fn only_what_starts_before(events: [Event<Int>], time: Rational) {
 }
 
 proof fn rounds_are_copies(events: [Event<Int>], first: [Event<Int>], period: Rational, at: Int) {
-  require is_repetition(events, first, period), first.size > 0, 0 <= at < events.size
-  require every each in first { each.is_as_listed() }
+  require are_repeated(events, first, period), first.size > 0, 0 <= at < events.size
+  require every each in first { each.has_no_window_cut() }
   claim is_copy_of_one(events[at], first)
   decreases at
 

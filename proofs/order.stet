@@ -9,7 +9,7 @@ internal proof fn filter_keeps_listing<T: Owned + Copy>(
   some_listed: [Event<T>],
   keep: fn(Event<T>) -> Bool,
 ) {
-  require is_listing(listed, events), is_listing(some_listed, events.filter(keep))
+  require are_listed(listed, events), are_listed(some_listed, events.filter(keep))
   claim identical(some_listed, listed.filter(keep))
 
   // Both lists are what the insertion sort gives.
@@ -20,7 +20,7 @@ internal proof fn filter_keeps_listing<T: Owned + Copy>(
 
 internal proof fn sorted_is_its_own_listing<T: Owned + Copy>(events: [Event<T>]) {
   require events.sorted(starts_before)
-  claim is_listing(events, events)
+  claim are_listed(events, events)
 }
 
 spec fn by_start<T: Owned + Copy>(events: [Event<T>]) -> [Event<T>] {
@@ -100,7 +100,7 @@ proof fn ties_keep_their_sources_in_order<T: Owned + Copy>(events: [Event<T>]) {
 }
 
 proof fn listing_is_by_start<T: Owned + Copy>(listed: [Event<T>], events: [Event<T>]) {
-  require is_listing(listed, events)
+  require are_listed(listed, events)
   claim identical(listed, by_start(events))
 
   by_start_is_sorted(events)

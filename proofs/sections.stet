@@ -13,7 +13,7 @@ pub proof fn picking_follows_the_list(piece: Piece<Int>, name: Str, number: Int)
 
   if can_compare(piece.stored_sections) {
     prove every listed: List<StoredSection> {
-      if is_listing(listed, piece.stored_sections) and describe(piece.sections(), listed) {
+      if are_listed(listed, piece.stored_sections) and describe(piece.sections(), listed) {
         describe(named, piece.sections_named(name))
       }
     } by {

@@ -132,13 +132,13 @@ pub proof fn twins_stay_twins_when_trimmed(
   claim if piece.trim(from, to) returns trimmed { are_twins(trimmed, twin.trim(from, to)) }
 
   if piece.trim(from, to) returns trimmed and twin.trim(from, to) returns trimmed_twin {
-    window = event.window_of(from, to)
-    kept = piece.stored_sections.filter(section => window.shares_time_with(section.span))
-    kept_line_up(piece.stored_sections, twin.stored_events, window)
+    bounds = event.bounds_of(from, to)
+    kept = piece.stored_sections.filter(section => bounds.shares_time_with(section.span))
+    kept_line_up(piece.stored_sections, twin.stored_events, bounds)
     prove every at in 0..kept.size {
       coincide(trimmed.stored_sections[at], trimmed_twin.stored_events[at])
     } by {
-      equal_by_times(kept[at].span, twin.shown_in(window)[at].span)
+      equal_by_times(kept[at].span, twin.events_meeting(bounds)[at].span)
       equal_by_times(trimmed.stored_sections[at].span, trimmed_twin.stored_events[at].span)
     }
   }
@@ -181,8 +181,7 @@ proof fn rounds_line_up(
 ) {
   require line_up(first_sections, first_events), sections.size == events.size
   require first_sections.size > 0 or sections.size == 0
-  require is_repetition(sections, first_sections, period),
-    is_repetition(events, first_events, period)
+  require are_repeated(sections, first_sections, period), are_repeated(events, first_events, period)
   claim line_up(sections, events)
 
   if sections.size > first_sections.size {
@@ -191,16 +190,16 @@ proof fn rounds_line_up(
   }
 }
 
-proof fn kept_line_up(sections: [StoredSection], events: [Event<Int>], window: Window) {
+proof fn kept_line_up(sections: [StoredSection], events: [Event<Int>], bounds: Bounds) {
   require line_up(sections, events)
   claim line_up(
-    sections.filter(section => window.shares_time_with(section.span)),
-    events.filter(each => window.shares_time_with(each.span)),
+    sections.filter(section => bounds.shares_time_with(section.span)),
+    events.filter(each => bounds.shares_time_with(each.span)),
   )
 
   if sections.size > 0 {
     last = sections.size - 1
-    kept_line_up(sections[..last], events[..last], window)
+    kept_line_up(sections[..last], events[..last], bounds)
     equal_by_times(sections[last].span, events[last].span)
   }
 }

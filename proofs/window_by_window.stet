@@ -68,11 +68,11 @@ spec fn is_due(span: Span, cue: Cue, from: Fraction, to: Fraction) -> Bool {
 }
 
 // This is what `window` claims of its result.
-spec fn is_window_of(piece: Piece<Int>, from: Fraction, to: Fraction, parts: [Event<Int>]) -> Bool {
+spec fn has_window(piece: Piece<Int>, from: Fraction, to: Fraction, parts: [Event<Int>]) -> Bool {
   opaque
-  window = event.window_of(from, to)
+  bounds = event.bounds_of(from, to)
   not to.value().is_below(from.value())
-    and is_shown_in_any_order(parts, piece.shown_in(window), window)
+    and are_window_events_in_any_order(parts, piece.events_meeting(bounds), bounds)
 }
 
 proof fn cues_add_up(
@@ -84,7 +84,7 @@ proof fn cues_add_up(
   cue: Cue,
 ) {
   require edges.size == windows.size + 1
-  require every at in 0..windows.size { is_window_of(piece, edges[at], edges[at + 1], windows[at]) }
+  require every at in 0..windows.size { has_window(piece, edges[at], edges[at + 1], windows[at]) }
   claim not edges[windows.size].value().is_below(edges[0].value())
   claim windows.sum(parts => count_cues(parts, value, span, cue))
     == count_events(piece.stored_events, value, span)
@@ -106,9 +106,9 @@ proof fn window_gives_due_cues(
   span: Span,
   cue: Cue,
 ) {
-  spec window = event.window_of(from, to)
+  spec bounds = event.bounds_of(from, to)
 
-  require is_window_of(piece, from, to, parts)
+  require has_window(piece, from, to, parts)
 
   claim not to.value().is_below(from.value())
 
@@ -116,7 +116,8 @@ proof fn window_gives_due_cues(
     == if is_due(span, cue, from, to) { count_events(piece.stored_events, value, span) } else { 0 }
 
   prove every events: List<Event<Int>> {
-    if is_permutation(events, piece.shown_in(window)) and is_shown(parts, events, window) {
+    if is_permutation(events, piece.events_meeting(bounds))
+        and are_window_events(parts, events, bounds) {
       count_cues(parts, value, span, cue)
         == if is_due(span, cue, from, to) {
           count_events(piece.stored_events, value, span)
@@ -138,10 +139,10 @@ proof fn parts_give_due_cues(
   span: Span,
   cue: Cue,
 ) {
-  spec window = event.window_of(from, to)
+  spec bounds = event.bounds_of(from, to)
 
-  require is_shown(parts, events, window)
-  require every each in events { window.shares_time_with(each.span) }
+  require are_window_events(parts, events, bounds)
+  require every each in events { bounds.shares_time_with(each.span) }
 
   claim count_cues(parts, value, span, cue)
     == if is_due(span, cue, from, to) { count_events(events, value, span) } else { 0 }
@@ -160,9 +161,9 @@ proof fn part_gives_due_cue(
   to: Fraction,
   cue: Cue,
 ) {
-  spec window = event.window_of(from, to)
+  spec bounds = event.bounds_of(from, to)
 
-  require window.shares_time_with(original.span), part.is_shown(original, window)
+  require bounds.shares_time_with(original.span), part.is_window_event(original, bounds)
 
   claim gives(part, cue) == is_due(original.span, cue, from, to)
 
