@@ -1,7 +1,7 @@
 # timelines
-A Stet package for arranging events of any type in time, such as notes or the moves of an animation. A *piece* holds events at exact fractional times, and two marks: its *entry* and its *exit*. Joining puts one piece's entry on another's exit, so a lead-in before the entry and a tail after the exit overlap the neighbors.
+This Stet package arranges events of any type in time, such as notes or the moves of an animation. A *piece* holds events at exact fractional times, and has two marks: its *entry* and its *exit*. Joining puts one piece's entry on another's exit, so a lead-in before the entry and a tail after the exit overlap the neighbors.
 
-Add it with `stet add DIR local/timelines`, where DIR is this folder.
+Add it with `stet add DIR local/timelines`, where DIR is this folder. Then make some pieces, arrange them, and read the events back.
 
 ```stet
 import local/timelines { Event, Fraction, Piece }
@@ -26,8 +26,10 @@ chord 1..2 (partial)
 ```
 demo/main.stet is a longer program, which draws a scene.
 
-## Calls
-Each call that arranges a piece returns a new one, apart from the `add_` calls under "Carrying on after a refusal".
+## Arranging a piece
+You write a time as `Fraction(3, 4)` or `Fraction(2)`, in any unit that you like. Times can grow to any size, except in a `const` (see Constants). They have `==`, `is_less_than`, `min`, `max`, `add`, `sub`, `neg`, `mul`, `div`, `numerator`, `denominator` and `to_float`. `Fraction(n, 0)` panics, so if a denominator comes from outside, use `Fraction(n).div(Fraction(d))`, which returns none for 0.
+
+Each call that arranges a piece returns a new one, unless its name begins with `add_`. An event, a section, a trim or a window that would end before it starts is refused with `BackwardSpan`.
 
 | Call | What it does |
 |-|-|
@@ -37,152 +39,23 @@ Each call that arranges a piece returns a new one, apart from the `add_` calls u
 | `with_marks(entry, exit)` | Sets the marks, and leaves the events where they are. |
 | `then(next)` | Moves `next` so that its entry is on this piece's exit, and joins them. |
 | `layer(other)` | Moves `other` so that the entries meet. The exit is the later of the two. |
+| `place(other, time)` | Adds `other`, unstretched, with its entry on that time, and keeps the marks. |
 | `repeat(count)` | Joins `count` copies. It fails with `BadCount` below 1, or past 2^48 events or sections. Memory runs out well before that (see Cost). |
-| `loop(length)` | Repeats the piece for that long, and lets what has started ring on. It fails with `BadLoop` (see Looping). |
+| `loop(length)` | Repeats the piece for that long, and lets what has started ring on (see Looping). |
 | `stretch(factor)` | Multiplies every distance from the entry. |
 | `reverse()` | Plays the piece backward between the same marks. |
 | `fit(entry, exit)`, `fit_to(other)` | Move and stretch the piece so that its marks land on two times, or on the marks of `other`. They fail with `NoLength` if that would stretch a piece that has no length. |
 | `trim(from, to)` | Cuts away what's outside those times, and keeps the marks. Either time can be left out, so `piece.trim(from: piece.entry)` drops the lead-in. |
-| `events()` | Lists the events by start. Those that start together come in the order that they were put in. |
-| `window(from, to)` | Lists what's between those times, in the same order. |
 
-An event has a `value` and a `span`, with a `start` and an `end`. If a window or a trim has cut it, `is_partial()` is true, and `whole()` is the span that it would have had. A window or a trim includes `from` and leaves out `to`, so windows that follow each other show nothing twice. An event, a window or a trim that ends before it starts fails with `BackwardSpan`.
+## Playing a piece
+`events()` lists the events by start, and those that start together come in the order that they were put in. `window(from, to)` lists what's between two times, in the same order. A window or a trim includes `from` and leaves out `to`, so windows that follow each other show nothing twice.
 
-`span_in_piece()` is where an event starts and ends in the piece that it was read from: after any trims, and before a window cut it. So it's the span that the event has in `events()`. Events that differ in it aren't equal. A new piece that's made from a window's events holds them as if they had been trimmed, in the order that they're given.
+An event has a `value` and three spans, each with a `start` and an `end`. Events that differ in any of them aren't equal.
+- `span` is what's left after any trims and the window. If either has cut the event, `is_partial()` is true.
+- `span_in_piece()` is the span that it has in `events()`: after any trims, and before a window cut it.
+- `whole()` is the span that it would have if nothing had cut it.
 
-Times are made with `Fraction(3, 4)` or `Fraction(2)`, in any unit that you like, and can grow to any size, except in a `const` (see Constants). They have `==`, `is_less_than`, `min`, `max`, `add`, `sub`, `neg`, `mul`, `div`, `numerator`, `denominator` and `to_float`.
-
-## Looping
-`loop(length)` keeps the entry, and puts the exit `length` after it. There's a copy of the piece for each round that enters before that exit, placed and put in as in a repeat. A later round's copy of an event or a section is left out if it would start at the exit or later. The others aren't cut, so they may go on past the exit, and none is made partial. A loop that would have no copy of an event or a section is refused, since only trimming removes one.
-
-```stet
-import local/timelines { Event, Fraction, Piece }
-
-fn main() {
-  groove = Piece(Fraction(0), Fraction(4), [
-    Event<Text>("pickup", Fraction(-1, 2), Fraction(0)),
-    Event<Text>.instant("kick", Fraction(0)),
-    Event<Text>("cymbal", Fraction(1), Fraction(5)),
-    Event<Text>.instant("snare", Fraction(2)),
-  ])
-
-  // The second cymbal rings on past the exit, and the second snare never comes.
-  for event in groove.loop(Fraction(6)).events() { Console.print("{event.value} {event.span}") }
-}
-```
-```
-pickup -1/2..0
-kick 0
-cymbal 1..5
-snare 2
-pickup 7/2..4
-kick 4
-cymbal 5..9
-```
-A refusal is the first of these cases of `BadLoop` that applies.
-
-| Case | When |
-|-|-|
-| `:length_not_positive` | The length is 0 or less. |
-| `:exit_not_after_entry` | The piece's exit is at or before its entry. |
-| `:too_many_rounds` | `repeat` would refuse that many rounds, or their count doesn't fit in an Int. |
-| `:too_short` | One of the piece's events or sections starts at or after the loop's exit. Loop for longer, or trim first, as in `piece.trim(to: piece.entry.add(length))`. That trim also cuts whatever rings on past that time. |
-
-## Sections
-A *section* is a named span of a piece, such as a chorus. It goes wherever an event with that span would, so you can find it after any arranging, and put another piece there.
-
-```stet
-import local/timelines { Event, Fraction, Piece }
-
-fn main() {
-  verse = Piece<Text>.single("verse tune", Fraction(4)).named("verse")
-  chorus = Piece<Text>.single("chorus tune", Fraction(4)).named("chorus")
-  song = verse.then(chorus).repeat(2)
-  Console.print("chorus 2 is {song.section("chorus", 2).span}")
-
-  // The fill is two beats long, so it's stretched to twice that, along with its lead-in.
-  fill = Piece(Fraction(0), Fraction(2), [
-    Event<Text>("flam", Fraction(-1, 2), Fraction(0)),
-    Event<Text>("roll", Fraction(0), Fraction(2)),
-  ])
-
-  for event in song.fit_in_every(fill, "chorus").events() {
-    Console.print("{event.value} {event.span}")
-  }
-}
-```
-```
-chorus 2 is 12..16
-verse tune 0..4
-flam 3..4
-chorus tune 4..8
-roll 4..8
-verse tune 8..12
-flam 11..12
-chorus tune 12..16
-roll 12..16
-```
-
-| Call | What it does |
-|-|-|
-| `named(name)` | Adds a section from the earlier mark to the later. |
-| `with_section(name, start, end)` | Adds a section at those times, or names a moment if they're equal. It fails with `BackwardSpan` if the end is earlier. |
-| `sections()` | Lists the sections by start. Those that start together come in the order that they were put in. |
-| `section(name, number)` | Picks one of those that have exactly that name, counting from 1 in that list. |
-| `place(other, time)` | Adds `other`, unstretched, with its entry on that time. |
-| `place_at(other, edge, name, number)` | Places it on the `:start` or the `:end` of a picked section. |
-| `fit_in(other, name, number)` | Adds `other`, fitted to a picked section. It fails with `NoLength` where `fit` would. |
-| `place_at_every(other, edge, name)`, `fit_in_every(other, name)` | Do the same at each section of that name that was there beforehand, in the list's order. If any one fit is refused, the whole call is. |
-
-A `Section` has a `name` and a `span`, and `is_partial()` is true if a trim has cut it. Sections may overlap, lie outside the marks, and share a name and a span. They aren't in `events()` or in a window, but two pieces are only equal if they have the same sections, put in in the same order.
-
-Placing and fitting leave this piece's marks where they are. The other piece brings its lead-in, its tail and its own sections, which count as put in last. Asking for a section that isn't there, or for every section of a name that none has, fails with `NoSection`, which has the `name` and the `count` of sections that have it.
-
-Two things can surprise you when sections share a name.
-- **A fill that brings a section of the same name renumbers the later ones.** If `fill` is itself named "chorus", `song.fit_in(fill, "chorus", 1).fit_in(fill, "chorus", 2)` fills the first chorus twice, and the second not at all. Give the fill another name, or use `fit_in_every`.
-- **Two layered sections of one name are each filled.** If a tune and a bass are each named "chorus" and then layered, an `_every` call adds the fill twice at once. Name just one of them, or name the piece after layering.
-
-## Carrying on after a refusal
-`song = song.with_section(…) catch _ { continue }` copies the whole song on every call, refused or not, since the old song is needed if the call fails. Naming each of 20,000 bars that way takes about a minute. The same goes for `place_at`, `fit_in` and the `_every` calls, and for a song in an `edit` parameter, which outlives a refusal that's passed on.
-
-So each of those has a form that edits the song in place. It takes the same arguments and has the same refusals, and a refusal leaves the song as it was. Those 20,000 bars then take a few milliseconds. Picking a section still looks at all the sections (see Cost), but at none of the events.
-
-| In place of | Call |
-|-|-|
-| `with_section` | `add_section` |
-| `place_at`, `place_at_every` | `add_placed_at`, `add_placed_at_every` |
-| `fit_in`, `fit_in_every` | `add_fitted_in`, `add_fitted_in_every` |
-
-```stet
-import local/timelines { Fraction, Piece }
-
-fn main() {
-  var song = Piece<Text>.single("tune", Fraction(4)).repeat(3)
-  for (start, end) in [(0, 4), (8, 4), (8, 12)] {
-    song.add_section("bar", Fraction(start), Fraction(end)) catch e { Console.print("{e}") }
-  }
-
-  fill = Piece<Text>.single("fill", Fraction(1))
-  song.add_placed_at(fill, :end, "bar", 1) catch e { Console.print("{e}") }
-  for number in [3, 2] {
-    song.add_fitted_in(fill, "bar", number) catch e { Console.print("{e}") }
-  }
-
-  for event in song.events() { Console.print("{event.value} {event.span}") }
-}
-```
-```
-a span can't start at 8 and end earlier, at 4
-no such section: 2 sections have the name "bar"
-tune 0..4
-tune 4..8
-fill 4..5
-tune 8..12
-fill 8..12
-```
-
-## Playing one window at a time
-Start a note where its span and its span in the piece start together, and stop it where they end together.
+To play one window at a time, start a note where its span and its span in the piece start together, and stop it where they end together.
 
 ```stet
 import local/timelines { Event, Fraction, Piece }
@@ -226,46 +99,143 @@ window 10..13
 ```
 A window goes event by event, so a stop may be listed before another event's earlier start. Schedule each for its time. To play all of a piece, begin no later than its first event, which may be before the entry, and read past the end of its last, since a window leaves out an instant at its very end.
 
-## Constants
-A `const` can only hold a time whose numerator and denominator, in lowest terms, are both less than 2^63 away from 0. That goes for each time in a piece: its marks, and the spans of its sections and events, including a partial event's `whole()`. With any larger time, the build stops with "A constant can't hold a Frozen". A tempo ramp soon gets there: notes of length 60/100, 60/101 and so on make a constant if there are 13, but not if there are 14.
+If you make a new piece from a window's events, it holds them as if they had been trimmed, in the order that they're given.
 
-Make such a piece in a function, call that once at run time, and pass the piece to whatever needs it. What it's made from can still be constants.
+## Sections
+A *section* is a named span of a piece, such as a chorus. It goes wherever an event with that span would, so you can find it after any arranging, and put another piece there.
+
+```stet
+import local/timelines { Event, Fraction, Piece }
+
+fn main() {
+  verse = Piece<Text>.single("verse tune", Fraction(4)).named("verse")
+  chorus = Piece<Text>.single("chorus tune", Fraction(4)).named("chorus")
+  song = verse.then(chorus).repeat(2)
+  Console.print("chorus 2 is {song.section("chorus", 2).span}")
+
+  // The fill is two beats long, so it's stretched to twice that, along with its lead-in.
+  fill = Piece(Fraction(0), Fraction(2), [
+    Event<Text>("flam", Fraction(-1, 2), Fraction(0)),
+    Event<Text>("roll", Fraction(0), Fraction(2)),
+  ])
+
+  for event in song.fit_in_every(fill, "chorus").events() {
+    Console.print("{event.value} {event.span}")
+  }
+}
+```
+```
+chorus 2 is 12..16
+verse tune 0..4
+flam 3..4
+chorus tune 4..8
+roll 4..8
+verse tune 8..12
+flam 11..12
+chorus tune 12..16
+roll 12..16
+```
+
+| Call | What it does |
+|-|-|
+| `named(name)` | Adds a section from the earlier mark to the later. |
+| `with_section(name, start, end)` | Adds a section at those times, or names a moment if they're equal. |
+| `sections()` | Lists the sections, in the order that `events()` would. |
+| `section(name, number)` | Picks one of those that have exactly that name, counting from 1 in that list. |
+| `place_at(other, edge, name, number)` | Places `other` on the `:start` or the `:end` of a picked section. |
+| `fit_in(other, name, number)` | Adds `other`, fitted to a picked section. It fails with `NoLength` where `fit` would. |
+| `place_at_every(other, edge, name)`, `fit_in_every(other, name)` | Do the same at each section of that name that was there beforehand, in the list's order. If any one fit is refused, the whole call is. |
+
+A `Section` has a `name` and a `span`, and `is_partial()` is true if a trim has cut it. Sections may overlap, lie outside the marks, and share a name and a span. They aren't in `events()` or in a window, but two pieces are only equal if they have the same sections, put in in the same order.
+
+Placing and fitting leave this piece's marks where they are. The other piece brings its lead-in, its tail and its own sections, which count as put in last. Asking for a section that isn't there, or for every section of a name that none has, fails with `NoSection`, which has the `name` and the `count` of sections that have it.
+
+Two things can surprise you when sections share a name.
+- **A fill that brings a section of the same name renumbers the later ones.** If `fill` is itself named "chorus", `song.fit_in(fill, "chorus", 1).fit_in(fill, "chorus", 2)` fills the first chorus twice, and the second not at all. Give the fill another name, or use `fit_in_every`.
+- **Two layered sections of one name are each filled.** If a tune and a bass are each named "chorus" and then layered, an `_every` call adds the fill twice at once. Name just one of them, or name the piece after layering.
+
+## Special cases
+### Looping
+`loop(length)` keeps the entry, and puts the exit `length` after it. It repeats the piece once for each round that enters before that exit, and leaves out a later round's copy of an event or a section if it would start at the exit or later. Nothing is cut or made partial. So if a four-beat bar with a cymbal at 1..5 is looped to 6, the second cymbal rings on until 9. A section can go past the exit too, and so can what you then fit into it.
+
+A loop is refused with the first of these cases of `BadLoop` that applies.
+
+| Case | When |
+|-|-|
+| `:length_not_positive` | The length is 0 or less. |
+| `:exit_not_after_entry` | The piece's exit is at or before its entry. |
+| `:too_many_rounds` | `repeat` would refuse that many rounds, or their count doesn't fit in an Int. |
+| `:too_short` | One of the piece's events or sections starts at or after the loop's exit, and so would be lost. Loop for longer, or trim first, as in `piece.trim(to: piece.entry.add(length))`. That trim also cuts whatever rings on past that time. |
+
+### Carrying on after a refusal
+`song = song.with_section(…) catch _ { continue }` copies the whole song on every call, refused or not, since the old song is needed if the call fails. Naming 20,000 bars that way takes about a minute. The same goes for `place_at`, `fit_in` and the `_every` calls, and for a song in an `edit` parameter, which outlives a refusal that's passed on.
+
+Instead, edit the song in place with `add_section`, `add_placed_at`, `add_placed_at_every`, `add_fitted_in` or `add_fitted_in_every`. Each has the same arguments and refusals as the call that it replaces, and a refusal leaves the song as it was. Those 20,000 bars then take a few milliseconds.
 
 ```stet
 import local/timelines { Fraction, Piece }
 
-const lengths = List.filled_by(14, at => Fraction(60, 100 + at))
-
-fn tempo_ramp() -> Piece<Int> {
-  var ramp = Piece<Int>.rest(Fraction(0))
-  for at, length in lengths { ramp = ramp.then(Piece.single(at, length)) }
-  ramp
-}
-
 fn main() {
-  ramp = tempo_ramp()
-  Console.print("{ramp.exit}")
+  var song = Piece<Text>.single("tune", Fraction(4)).repeat(3)
+  for (start, end) in [(0, 4), (8, 4), (8, 12)] {
+    song.add_section("bar", Fraction(start), Fraction(end)) catch e { Console.print("{e}") }
+  }
+
+  fill = Piece<Text>.single("fill", Fraction(1))
+  song.add_placed_at(fill, :end, "bar", 1) catch e { Console.print("{e}") }
+  for number in [3, 2] {
+    song.add_fitted_in(fill, "bar", number) catch e { Console.print("{e}") }
+  }
+
+  for event in song.events() { Console.print("{event.value} {event.span}") }
 }
 ```
 ```
-650479263760438764607/82353187864443115620
+a span can't start at 8 and end earlier, at 4
+no such section: 2 sections have the name "bar"
+tune 0..4
+tune 4..8
+fill 4..5
+tune 8..12
+fill 8..12
 ```
-The limit is there because copies of a long time share its digits, which a constant can't do. Without that, pieces that have long times could take several times the memory.
+
+### Constants
+A `const` can only hold a time whose numerator and denominator, in lowest terms, are both less than 2^63 away from 0. That goes for a piece's marks and all its spans, including a partial event's `whole()`. With any larger time, the build stops with "A constant can't hold a Frozen", because copies of such a time share its digits to save memory.
+
+A tempo ramp soon gets there: notes of length 60/100, 60/101 and so on make a constant if there are 13, but not if there are 14. Make such a piece in a function, call that once at run time, and pass the piece to whatever needs it. What it's made from can still be constants.
 
 ## Cost
-A piece keeps all its events in memory, including each repeat, at about 110 bytes each. A repeat whose list the system has no room for stops the program at once, as out of memory, so limit a count that comes from outside.
+The last column is for a million events or sections whose times have small terms. With times as fine as nanoseconds, whose products outgrow 64 bits, a call takes up to 1.5 s.
 
-A loop takes the memory of the repeat that covers it, even for the events that it leaves out, and stops the program in the same way, so limit a length that comes from outside too. It takes about a quarter longer than that repeat, or 25 ms for a million events. It compares each start with the exit, which can take several times as long as the repeat if the exit's terms outgrow 64 bits, though still no longer than a trim there. A loop is refused before any round is made, so a refusal only takes time for the piece itself.
+| Call | What it takes time for | A million |
+|-|-|-|
+| `Piece(entry, exit, events)` | The events | 20 ms |
+| `then`, `layer`, `place` | Just the piece that's added | 30 ms |
+| `repeat` | Every copy | 20 ms |
+| `loop` | The repeat that covers it, and about a quarter more. A refusal only takes time for the piece itself | 25 ms |
+| `stretch`, `reverse`, `fit`, `fit_to` | The whole piece | 60 ms to 0.4 s |
+| `trim` | The whole piece | 35 to 60 ms |
+| `events`, `sections` | Sorting them all | 20 ms to 0.4 s |
+| `window` | Looking at every event, and sorting those that it shows | 5 to 80 ms, or 0.2 s if they were put in out of order |
+| `named`, `with_section` | Just the new section | |
+| `section`, `place_at`, `fit_in` | Looking at every section, and any piece that's added | 10 to 150 ms |
+| `place_at_every`, `fit_in_every` | Looking at every section, and each copy that's added | Under 0.5 s, with two events a copy |
 
-`song = song.then(bar)` only takes time for the bar's events, while a window looks at every event of the piece. With a million events, a window takes up to 40 ms, or 80 ms if it cuts them all, and the other calls up to 0.4 s. They take up to 1.5 s with times as fine as nanoseconds, whose products outgrow 64 bits.
+An `add_` call costs the same as the call that it replaces. The calls that add to a piece also have to copy it if you still need the old one.
 
-**Joining a bar onto the front of a song takes time for the whole song,** since `bar.then(song)` moves all of the song's events. So building a song from its end takes time in proportion to the square of its length, or 5 to 20 s for 10,000 bars of four events. Collect the bars in a list and join them from the first, which gives the same piece in milliseconds.
+### What can be slow
+- **Joining onto the front of a song** moves all of its events. So building a song from its end with `bar.then(song)` takes time in proportion to the square of its length, or 5 to 20 s for 10,000 bars of four events. Collect the bars in a list and join them from the first, which gives the same piece in milliseconds.
+- **Going through a long song bar by bar** with a window or a picked section also takes time in proportion to that square. Use `events()` or an `_every` call, or loop over `sections()` with `place`.
+- **A loop whose exit has terms that outgrow 64 bits** can take several times as long as its repeat, though no longer than a trim there.
+- **A tempo that changes on every note** makes times with thousands of digits. Combining such a time with a short one takes time in proportion to its digits, and with another long one, to their square. So 4,000 notes that speed up evenly take 30 ms to join, but 1 to 2 s to reverse or fit. If each note is 99/100 of the last, joining 2,000 takes 1.5 s. Those slow cases take about seven times as long for twice the notes.
 
-A section takes about 140 bytes if its name is short, and a piece without any takes 24 bytes for their list. Naming and `place` only take time for what they add, unless the old piece is still needed and has to be copied (see "Carrying on after a refusal"). Picking a section looks at all of them, which takes 10 to 150 ms for a million, so to fill many, use an `_every` call, or loop over `sections()` with `place`. Fitting two events into each of a million bars takes under 0.5 s. An `_every` call that the system has no room for stops the program at once, as a repeat does.
+### Memory
+A piece keeps every copy of an event in memory, at about 110 bytes each. A section takes about 140 bytes if its name is short, and a piece without any takes 24 bytes for their list. A loop takes the memory of the repeat that covers it, even for what it leaves out.
 
-An event that a window has cut keeps its span in the piece in an allocation of its own. So code that claims `never allocates` has to borrow an event, as `read Event<T>`, and can't copy it.
+**A repeat, a loop or an `_every` call that the system has no room for stops the program at once,** as out of memory. So limit a count or a length that comes from outside.
 
-A tempo that changes on every note makes times with thousands of digits. Combining such a time with a short one takes time in proportion to its digits, and with another long one, to their square. So 4,000 notes that speed up evenly take 30 ms to join, but 1 to 2 s to reverse or fit. If each note is 99/100 of the last, joining 2,000 takes 1.5 s. Those slow cases take about seven times as long for twice the notes.
+An event that a window has cut has an allocation of its own. So code that claims `never allocates` has to borrow an event, as `read Event<T>`, and can't copy it.
 
 ## What's proved
 **Times and new pieces**
@@ -274,28 +244,22 @@ A tempo that changes on every note makes times with thousands of digits. Combini
 - An event or a `single` is refused exactly when it would end before it starts.
 
 **Arranging**
-- Joining moves the second piece's entry onto the first one's exit, and the distances between marks add exactly.
-- It doesn't matter how joins are grouped: `a.then(b).then(c) == a.then(b.then(c))`, sections included.
-- Joining, layering, repeating, stretching, reversing and fitting keep every event, and put it where the table under Calls says. They don't change its value, or whether it's partial.
+- Joining moves the second piece's entry onto the first one's exit, and the distances between marks add exactly. It doesn't matter how joins are grouped, sections included.
+- Joining, layering, repeating, stretching, reversing and fitting keep every event, and put it where this page says. They don't change its value, or whether it's partial.
 - Fitting lands the marks on the given times. It's refused exactly when the piece has no length and the two times differ.
-- A loop keeps the entry, and its marks are exactly as far apart as was asked.
-- A loop is a repeat of just the rounds that enter before its exit, less the events and sections that would start there or later. Nothing else changes, so it cuts nothing short and makes nothing partial.
-- A loop has every event and every section of its piece, unchanged.
-- A loop is refused exactly when the table under Looping says, and with that case. If it's `:too_short`, some event or section would start too late in every round.
+- A loop has the marks, events and sections that Looping describes, which include all those of its piece, unchanged. It's refused exactly when that table says, and with that case. If it's `:too_short`, some event or section would start too late in every round.
 
-**Listing and cutting**
-- `events()` lists each event once, by start. Those that start together come in the order that they were put in. A window keeps that order.
+**Playing and trimming**
+- `events()` lists each event once, by start, with ties in the order that they were put in. A window keeps that order.
 - A trim or a window has each event that shares some time with it, cut to exactly that time, and no others. An event is partial exactly when that shortened it, or it was partial already.
 - An event's `span_in_piece()` is the span that it has in `events()`, even in a window that cut it. Its `span` lies within that, which lies within its `whole()`.
-- The player under "Playing one window at a time" starts and stops each event exactly once, at the times that `events()` gives, and plays nothing else. The windows can be of any size, but have to follow each other and cover every event. An instant at the very end of the last window isn't covered.
+- The player above starts and stops each event exactly once, at the times that `events()` gives, and plays nothing else. The windows can be of any size, but have to follow each other and cover every event. An instant at the very end of the last window isn't covered.
 
 **Sections and placing**
 - Naming adds just the section that was asked for, and changes nothing else. It's refused exactly when the section would end before it starts.
 - However a piece is arranged, a section keeps its name, and goes exactly where an event with the same span would. It's made partial, or removed, exactly when that event would be.
-- `sections()` lists each section once, in the order that events would have.
-- `section(name, number)` counts through that list's sections of that name, and is refused exactly when there's no such one.
-- Placing and fitting into a piece leave its marks, events and sections as they were, and add just the other piece's events and sections, where the table under Sections says. An `_every` call does that once for each section that had the name, in the list's order.
-- Placing and fitting into a section are refused exactly when there's no such section, or a fit would be refused.
+- `sections()` lists each section once, in the order that events would have. `section(name, number)` counts through those of that name, and is refused exactly when there's no such one.
+- Placing and fitting into a piece leave its marks, events and sections as they were, and add just the other piece's events and sections, where this page says. An `_every` call does that once for each section that had the name, in the list's order. They're refused exactly when there's no such section, or a fit would be refused.
 - All of that goes for the `add_` calls too, and one that's refused leaves the piece as it was.
 
 It's also proved that every call ends.
@@ -306,10 +270,9 @@ It's also proved that every call ends.
 - The proofs rely on the claims of Stet's standard library and of its package `big`.
 - They're checked for pieces whose events hold an Int. The code never looks at an event's value.
 
-### What's only tested or checked
+## What's only tested
 - Except for a loop, the reason that a refusal gives is only tested. That covers its details, which case of `BadCount` it is, and whether a fit into a section fails with `NoSection` or `NoLength`.
-- `to_float`, printing, and which events, sections and pieces are equal are only tested. A script runs this page's programs, and compares what they print. Another tries the limit on constants.
-- The times under Cost were measured by hand. A script takes a million events through each operation, but would only notice a very large slowdown. Others fill a song of 100,000 bars, and check that a long loop takes under four times as long as its repeat, that a song's events don't slow the `add_` calls, that combining a long time with a short one stays cheap, and that a repeat, a loop or an `_every` call that can't fit stops at once.
-- `Fraction(n, 0)` is checked at run time, and panics. For a denominator that comes from outside, use `Fraction(n).div(Fraction(d))`, which returns none for 0.
+- `to_float`, printing, the limit on constants, this page's programs, and which events, sections and pieces are equal are only tested. A denominator of 0 is checked at run time.
+- The figures under Cost were measured by hand, and scripts would only notice a very large slowdown. They join, layer, repeat, stretch, reverse, fit, trim, list and loop a million events, and name, place and fit in a song of 100,000 bars. They also check that a long loop takes under four times as long as its repeat, that a song's events don't slow the `add_` calls, that combining a long time with a short one stays cheap, and that a result that can't fit in memory stops at once.
 
 The tests also compare generated arrangements, with their sections, to a plain model, and check the order of long lists and of times with large terms.
