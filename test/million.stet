@@ -1,5 +1,6 @@
-// Takes a million events through each operation. A join that copied what came before it would make
-// this run for hours.
+// Joins, layers, repeats, stretches, reverses, fits, trims and lists a million events. A join that
+// copied what came before it would make this run for hours. long_loop.stet loops as many, and
+// long_song.stet names and places.
 
 import timelines { Event, Fraction, Piece }
 import ./helpers { confirm }
